@@ -1,6 +1,6 @@
 import keys
 import server/scenarios { anonymous }
-import ./scenes { partner, test_keys, with_server }
+import ./scenes { add_person, give_rate, partner, test_keys, with_server }
 
 with scenarios
 with Keys, keys.KeyChecks = test_keys()
@@ -12,5 +12,28 @@ test "a partner adds an account, and a stranger can't" {
     expect partner().post("/accounts", body).body == `{"id":2,"name":"Mia","role":"manager"}`
     expect partner().post("/accounts", `{"name":" ","role":"manager"}`).status() == 400
     expect partner().post("/accounts", `{"name":"Mia","role":"boss"}`).status() == 400
+  })
+}
+
+test "only partners hand out tokens, and one that's replaced or revoked stops working" {
+  with_server(() => {
+    (pat, mia) = (add_person("pat", "partner"), add_person("mia", "manager"))
+    expect mia.api.post("/accounts/{pat.id}/token", "").status() == 403
+    expect pat.api.delete("/accounts/{mia.id}/token").status() == 204
+    expect mia.api.get("/accounts").status() == 401
+    expect partner().post("/accounts/{pat.id}/token", "").status() == 201
+    expect pat.api.get("/accounts").status() == 401
+  })
+}
+
+test "only developers have rates, and only partners set or list them" {
+  with_server(() => {
+    dev = add_person("dev", "developer")
+    give_rate(dev, 80)
+    expect dev.api.get("/accounts").status() == 403
+    expect dev.api.put("/accounts/{dev.id}/rate", `{"hourly_rate":1}`).status() == 403
+    expect partner().put("/accounts/{dev.id}/rate", `{"hourly_rate":-1}`).status() == 400
+    expect partner().put("/accounts/1/rate", `{"hourly_rate":1}`).status() == 404
+    expect partner().get("/accounts").json_at("items.1.hourly_rate") == "80.00"
   })
 }

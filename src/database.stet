@@ -23,5 +23,9 @@ pub Migrations is db.Schema {
         insert into account (name, role) values ('admin', 'partner')
         """,
     ),
+    db.step(
+      "add_hourly_rate",
+      "alter table account add hourly_rate numeric(8, 2) check (hourly_rate >= 0)",
+    ),
   ]
 }

@@ -1,5 +1,6 @@
 // Helpers for tests that run the real server beside an empty database, on a simulated network and
 // clock. Each scene starts on Monday 2027-03-01.
+import json
 import keys { FakeKeys }
 import server/db { Schema }
 import server/scenarios { TestClient, as_user }
@@ -21,3 +22,16 @@ pub fn with_token(name: Str, token: Str) -> TestClient {
 }
 
 pub fn partner() -> TestClient { with_token("admin", admin_token) }
+
+pub data Person { id: Int, api: TestClient }
+
+pub fn add_person(name: Str, role: Str) -> Person {
+  body = json.object().put("name", name).put("role", role).finish()
+  id = partner().post("/accounts", body).int_at("id")
+  Person { id, api: with_token(name, partner().post("/accounts/{id}/token", "").text_at("token")) }
+}
+
+pub fn give_rate(developer: Person, hourly_rate: Int) {
+  body = json.object().put("hourly_rate", hourly_rate).finish()
+  expect partner().put("/accounts/{developer.id}/rate", body).status() == 204
+}

@@ -1,3 +1,13 @@
 // The values that requests carry, with their ranges.
+import server/owned
+
+// Reads a list's `after` and `limit` from the query string.
+pub type Paging = owned.Wanted<100>
 
 pub type Name = Text where not it.is_blank() and it.char_count() <= 100
+
+// An amount in the agency's one currency.
+pub type Money = Decimal(2)
+
+// What an hour of a developer's time costs the agency.
+pub type HourlyRate = Money where 0 <= it <= 100_000
