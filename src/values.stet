@@ -11,3 +11,5 @@ pub type Money = Decimal(2)
 
 // What an hour of a developer's time costs the agency.
 pub type HourlyRate = Money where 0 <= it <= 100_000
+
+pub type Budget = Money where 0 <= it <= 1_000_000_000

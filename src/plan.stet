@@ -1,0 +1,115 @@
+// What a project's plan said on a given day, and how much of it was planned and earned by then.
+// Nothing here knows about hours or costs.
+import time { Date }
+import ./values { Budget, Money }
+
+// A deliverable's budget and schedule. A budget of zero takes it out of the plan.
+pub data Terms { budget: Budget, starts_on: Date, due_on: Date }
+
+pub data Revision { approved_on: Date, terms: Terms }
+
+// All that the client has agreed to about one deliverable. The revisions are in order of approval.
+pub data History { revisions: List<Revision>, accepted_on: Date? }
+
+// A deliverable as it stood on some day.
+pub data Item { terms: Terms, accepted_on: Date? }
+
+// The deliverables that had approved terms at the end of `day`.
+pub data Plan { day: Date, items: List<Item> }
+
+// Returns none if the deliverable had no approved terms yet.
+pub fn History.as_of(self, day: Date) -> Item? {
+  claim (result is none) == @revisions.all(revision => revision.approved_on > day)
+  claim if result is some(item) {
+    @revisions.any(revision => revision.approved_on <= day and revision.terms == item.terms)
+  }
+
+  claim if result is some(item) {
+    (item.accepted_on is not none) == (@accepted_on is some(accepted) and accepted <= day)
+  }
+
+  latest = try @revisions.last_where(revision => revision.approved_on <= day)
+  was_accepted = @accepted_on is some(accepted) and accepted <= day
+  Item { terms: latest.terms, accepted_on: if was_accepted { @accepted_on } else { none } }
+}
+
+pub fn Plan.as_of(histories: [History], day: Date) -> Plan {
+  Plan { day, items: histories.filter_map(history => history.as_of(day)) }
+}
+
+// The budget is spread evenly over the days from the start to the due date, including both.
+fn Terms.planned_by(self, day: Date) -> Money {
+  claim 0 <= result <= @budget
+  claim if day.day_number() >= @due_on.day_number() { result == @budget }
+
+  days = time.days_between(@starts_on, @due_on) + 1
+  elapsed = time.days_between(@starts_on, day) + 1
+  if elapsed >= days { return @budget }
+  if elapsed <= 0 { return 0 }
+  (@budget * elapsed).div(days, :down)
+}
+
+pub fn Item.earned_value(self) -> Budget {
+  claim result <= @terms.budget
+  claim if @accepted_on is none { result == 0 } else { result == @terms.budget }
+
+  if @accepted_on is none { 0 } else { @terms.budget }
+}
+
+pub fn Plan.budget(self) -> Money { @items.sum(item => item.terms.budget) }
+
+pub fn Plan.planned_by(self, day: Date) -> Money { @items.sum(item => item.terms.planned_by(day)) }
+
+pub fn Plan.planned_value(self) -> Money {
+  claim 0 <= result <= @budget()
+
+  @planned_by(@day)
+}
+
+pub fn Plan.earned_value(self) -> Money {
+  claim 0 <= result <= @budget()
+  claim if @items.all(item => item.accepted_on is none) { result == 0 }
+
+  @items.sum(item => item.earned_value())
+}
+
+// ## The past stays as it was
+
+// Whether `later` is `earlier` plus approvals and an acceptance that are dated after `day`.
+pub spec fn only_adds_after(earlier: History, later: History, day: Date) -> Bool {
+  kept = earlier.revisions.size
+  kept <= later.revisions.size
+    and later.revisions[..kept] == earlier.revisions
+    and (every at in kept..later.revisions.size { later.revisions[at].approved_on > day })
+    and (later.accepted_on == earlier.accepted_on
+      or (earlier.accepted_on is none and later.accepted_on is some(accepted) and accepted > day))
+}
+
+proof fn deliverable_is_not_rewritten(earlier: History, later: History, day: Date) {
+  require only_adds_after(earlier, later, day)
+
+  claim later.as_of(day) == earlier.as_of(day)
+}
+
+// A day's plan is the same after any later approvals and acceptances, even of new deliverables.
+pub proof fn plan_is_not_rewritten(earlier: [History], later: [History], day: Date) {
+  require earlier.size <= later.size
+  require every at in 0..earlier.size { only_adds_after(earlier[at], later[at], day) }
+  require every at in earlier.size..later.size {
+    later[at].revisions.all(revision => revision.approved_on > day)
+  }
+
+  claim Plan.as_of(later, day) == Plan.as_of(earlier, day)
+
+  if later.is_empty() { return }
+  last = later.size - 1
+  prove later == later[..last] + [later[last]]
+  if last < earlier.size {
+    prove earlier == earlier[..last] + [earlier[last]]
+    deliverable_is_not_rewritten(earlier[last], later[last], day)
+    plan_is_not_rewritten(earlier[..last], later[..last], day)
+  } else {
+    prove later[last].as_of(day) is none
+    plan_is_not_rewritten(earlier, later[..last], day)
+  }
+}
