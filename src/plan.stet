@@ -73,6 +73,12 @@ pub fn Plan.earned_value(self) -> Money {
   @items.sum(item => item.earned_value())
 }
 
+fn Plan.funded(self) -> List<Item> { @items.filter(item => item.terms.budget > 0) }
+
+pub fn Plan.starts_on(self) -> Date? { @funded().map(item => item.terms.starts_on).min() }
+
+pub fn Plan.due_on(self) -> Date? { @funded().map(item => item.terms.due_on).max() }
+
 // ## The past stays as it was
 
 // Whether `later` is `earlier` plus approvals and an acceptance that are dated after `day`.

@@ -1,0 +1,99 @@
+// Forecasts a project's final cost and finish date, supposing that it goes on as it has so far.
+import json { Json }
+import time { Date }
+import ./plan { Plan }
+import ./values { Money }
+
+const least_percent_to_judge = 15
+
+pub type Stage = too_early_to_judge | under_way | finished
+pub Stage is Json
+
+pub fn stage(plan: Plan) -> Stage {
+  (earned, budget) = (plan.earned_value(), plan.budget())
+  if earned == 0 or earned * 100 < budget * least_percent_to_judge { return :too_early_to_judge }
+  if earned == budget { :finished } else { :under_way }
+}
+
+pub data Forecast {
+  final_cost: Money,
+  loss: Money,       // It's negative for a project that comes in under budget.
+  finish_on: Date?,  // It's none if the day is beyond the calendar.
+}
+
+pub Forecast is Json { writes_null = true }
+
+pub fn of(plan: Plan, actual_cost: Money) -> Forecast? {
+  require actual_cost >= 0
+
+  spec earned = plan.earned_value().units
+  spec budget = plan.budget().units
+  claim (result is none) == (earned == 0 or earned * 100 < budget * 15)
+  claim if result is some(found) {
+    found.final_cost.units == (actual_cost.units * budget).ceil_div(earned)
+      and found.loss.units == found.final_cost.units - budget
+  }
+
+  // A forecast never forgets money that's been spent, hides an overrun or invents one.
+  claim if result is some(found) { found.final_cost >= actual_cost }
+  claim if result is some(found) { (found.loss > 0) == (actual_cost.units > earned) }
+
+  if stage(plan) == :too_early_to_judge { return none }
+  final_cost = actual_cost.mul_div_decimal(plan.budget(), plan.earned_value(), :up)
+    else panic("with 15% earned, the final cost is under seven times the cost so far")
+  Forecast { final_cost, loss: final_cost - plan.budget(), finish_on: finish_on(plan) }
+}
+
+// Returns none if it's too early to judge, or if the day is beyond the calendar.
+pub fn finish_on(plan: Plan) -> Date? {
+  claim if plan.earned_value() == 0 or plan.earned_value() * 100 < plan.budget() * 15 {
+    result is none
+  }
+
+  match stage(plan) {
+    :too_early_to_judge => none
+    :under_way => plan.day.plus_days(days_left(plan))
+    :finished => plan.items.filter_map(item => item.accepted_on).max()
+  }
+}
+
+const ticks_per_day = 1000
+
+// This is the earned schedule method: if 10 days' planned work took 20, the rest takes twice as
+// long too. The ratio of earned to planned value wouldn't do, since it stops falling once the due
+// date has passed.
+fn days_left(plan: Plan) -> Int {
+  start = plan.starts_on() else panic("a project that's under way has a budget")
+  due = plan.due_on() else panic("a project that's under way has a budget")
+  duration = time.days_between(start, due) + 1
+  elapsed = time.days_between(start, plan.day) + 1
+
+  // Before the start there's no pace to measure, so the plan stands.
+  if elapsed <= 0 or plan.earned_value() == plan.planned_value() { return duration - elapsed }
+
+  done = earned_ticks(plan, start, duration)
+  ((duration * ticks_per_day - done) * elapsed).ceil_div(done)
+}
+
+// Returns how long the plan takes to reach the value that has been earned.
+fn earned_ticks(plan: Plan, start: Date, duration: Int) -> Int {
+  earned = plan.earned_value()
+
+  // If the plan pauses at just this value, a project that's behind is measured from the pause's
+  // end, and one that's ahead from its start. Otherwise the pause would count as a delay or a lead.
+  target = if earned < plan.planned_value() { earned + 0.01 } else { earned }
+
+  // The plan is short of the target after `low` days, and has reached it after `high`.
+  var low = 0, high = duration
+  while high - low > 1 {
+    middle = (low + high) / 2
+    if planned_after(plan, start, middle) < target { low = middle } else { high = middle }
+  }
+
+  (before, after) = (planned_after(plan, start, low), planned_after(plan, start, high))
+  low * ticks_per_day + (earned - before).units * ticks_per_day / (after - before).units
+}
+
+fn planned_after(plan: Plan, start: Date, days: Int) -> Money {
+  plan.planned_by(start.plus_days(days - 1) else panic("a plan is far from the calendar's ends"))
+}

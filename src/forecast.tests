@@ -1,0 +1,72 @@
+import ./plan { Item }
+import ./samples { march, terms }
+import ./values { Budget }
+
+fn accepted(budget: Budget, starts: Int, due: Int) -> Item {
+  Item { terms: terms(budget, starts, due), accepted_on: march(due) }
+}
+
+fn open(budget: Budget, starts: Int, due: Int) -> Item {
+  Item { terms: terms(budget, starts, due), accepted_on: none }
+}
+
+fn on_day(day: Int, items: [Item]) -> Plan { Plan { day: march(day), items: copy items } }
+
+test "half the budget spent on a quarter of the work doubles the cost" {
+  expect of(on_day(20, [accepted(250, 1, 10), open(750, 11, 40)]), 500)
+    == Forecast { final_cost: 2000, loss: 1000, finish_on: march(80) }
+}
+
+test "a forecast starts at exactly 15% earned" {
+  expect of(on_day(9, []), 500) is none
+  expect of(on_day(9, [accepted(149.99, 1, 5), open(850.01, 6, 9)]), 500) is none
+  expect of(on_day(9, [accepted(150, 1, 5), open(850, 6, 9)]), 500)?.final_cost == 3333.34
+}
+
+test "a finished project shows its real cost and its last acceptance" {
+  plan = on_day(50, [accepted(100, 1, 12), accepted(100, 1, 9), open(0, 1, 99)])
+  expect stage(plan) == :finished
+  expect of(plan, 150) == Forecast { final_cost: 150, loss: -50, finish_on: march(12) }
+}
+
+test "the finish follows the pace, and keeps slipping after the due date" {
+  items = [accepted(250, 1, 10), open(750, 11, 40), open(0, -50, 500)]
+  for (day, finish) in [(-3, 40), (5, 20), (10, 40), (40, 160), (100, 400)] {
+    expect finish_on(on_day(day, items)) == march(finish)
+  }
+}
+
+test "a pause in the plan is neither a delay nor a lead" {
+  items = [accepted(500, 1, 10), open(500, 91, 100)]
+  for (day, finish) in [(9, 90), (10, 100), (50, 100), (90, 100), (91, 102)] {
+    expect finish_on(on_day(day, items)) == march(finish)
+  }
+}
+
+test "less than a day's work still sets a pace" {
+  expect finish_on(on_day(6, [accepted(20, 1, 1), open(80, 1, 1)])) == march(30)
+}
+
+test "a finish beyond the calendar has no date, but still has a cost" {
+  expect of(on_day(20_000, [accepted(20, 1, 1), open(79, 1, 1), open(1, 1, 25_000)]), 40)
+    == Forecast { final_cost: 200, loss: 100, finish_on: none }
+}
+
+data Drawn { budget: Budget, starts: u8, length: u8, is_accepted: Bool }
+
+test "unfinished work ends in the future, and late only if it's behind" (
+  drawn: List<Drawn>,
+  day: u16,
+) {
+  plan = on_day(day % 600, drawn.map(item => Item {
+    terms: terms(item.budget, item.starts, Int(item.starts) + item.length),
+    accepted_on: if item.is_accepted { march(0) } else { none },
+  }))
+
+  if stage(plan) != :under_way { return }
+
+  finish = finish_on(plan) else panic("it's within the calendar")
+  due = plan.due_on() else panic("it has a budget")
+  expect finish > plan.day
+  expect (finish > due) == (plan.earned_value() < plan.planned_value())
+}
