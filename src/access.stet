@@ -1,13 +1,17 @@
 // Who is calling, and which rows they may reach. A statement takes each table from one of these
 // functions, so a handler can't forget the condition.
 
+import error
 import json { Json }
 import keys
 import sql { Row }
+import time { Date }
 import server/auth
-import server/http { Staff }
-import server/row_ids
+import server/db { Tx }
+import server/http { SignedIn, Staff }
+import server/row_ids { Id }
 import server/tables
+import server/verbs
 
 // ## Callers
 
@@ -39,6 +43,44 @@ pub fn sign_in(request: http.SignInRequest, admin_token: keys.Key) -> auth.SignI
 
 pub type Partner = Staff<Text>
 
+fn account_id(user: SignedIn<Text>) -> Int {
+  user.id.to_int() else panic("sign_in gives each caller their account's number")
+}
+
+// Anyone who may see the project in the path. To everyone else it doesn't exist.
+pub check Participant { pub readonly account_id: Int, role: Role, pub readonly project: Project }
+
+pub data InProject { project: Int }
+
+fn find_participant(
+  user: SignedIn<Text>,
+  given: InProject,
+  edit tx: Tx,
+  roles: [Role],
+) -> Participant {
+  project = error.found(tx.find<Project>(projects_of(user), given.project))
+  role = Role.all[user.role]
+  if not roles.has(role) { fail error.forbidden() }
+  Participant { account_id: account_id(user), role, project }
+}
+
+pub Participant is verbs.Caller<Text> {
+  checks = ["on the project"]
+  fn admit(take by: SignedIn<Text>, given: InProject, edit tx: Tx) -> Participant {
+    find_participant(by, given, edit tx, Role.all)
+  }
+}
+
+// The project's manager, or a partner.
+pub check Manager { pub readonly on: Participant }
+
+pub Manager is verbs.Caller<Text> {
+  checks = ["on the project", "manager or partner"]
+  fn admit(take by: SignedIn<Text>, given: InProject, edit tx: Tx) -> Manager {
+    Manager { on: find_participant(by, given, edit tx, [:manager, :partner]) }
+  }
+}
+
 // ## Accounts
 
 pub type Accounts {}
@@ -54,3 +96,51 @@ pub Accounts is row_ids.Table {
 }
 
 pub fn all_accounts(_: Partner) -> sql.Writable<Accounts, sql.Everyone> { Accounts.rows() }
+
+pub data Colleague is Json, Row { id: Int, name: Text }
+
+// Every developer, without their rate.
+pub fn developers(_: Manager) -> sql.Rows<Colleague> {
+  "select id, name from {Accounts.rows()} where role = 'developer'"
+}
+
+// ## Projects
+
+pub type Projects {}
+Projects is tables.Shared { name = "project" }
+
+pub Projects is row_ids.Table {
+  Key = Int
+  fn column() -> row_ids.Column { Projects.whole().ids_in("id") }
+}
+
+// A week is named by its Monday. Those before `first_open_week` are closed.
+pub data Project is Json, Row {
+  id: Id<Projects>,
+  name: Text,
+  manager_id: Int,
+  client_id: Int,
+  first_week: Date,
+  first_open_week: Date,
+}
+
+pub type Assignments {}
+Assignments is tables.Shared { name = "assignment" }
+
+pub fn all_projects(_: Partner) -> sql.Writable<Projects, sql.Everyone> { Projects.rows() }
+
+pub fn projects_of(user: SignedIn<Text>) -> sql.Rows<Projects> {
+  me = account_id(user)
+  Projects.rows()
+    .where(match Role.all[user.role] {
+      :client => "client_id = {me}"
+      :developer => "id in (select project_id from {Assignments.rows()} where developer_id = {me})"
+      :manager => "manager_id = {me}"
+      :partner => "true"
+    })
+    .read_only()
+}
+
+pub fn team(manager: Manager) -> sql.Writable<Assignments, sql.Everyone> {
+  Assignments.rows().restrict_to("project_id = {manager.on.project.id}")
+}

@@ -27,5 +27,24 @@ pub Migrations is db.Schema {
       "add_hourly_rate",
       "alter table account add hourly_rate numeric(8, 2) check (hourly_rate >= 0)",
     ),
+    db.step(
+      "create_project",
+      """
+        create table project (
+          id bigserial primary key,
+          name text not null,
+          manager_id bigint not null references account,
+          client_id bigint not null references account,
+          first_week date not null,
+          first_open_week date not null check (first_open_week >= first_week));
+        create index project_by_manager on project (manager_id, id);
+        create index project_by_client on project (client_id, id);
+        create table assignment (
+          project_id bigint not null references project,
+          developer_id bigint not null references account,
+          primary key (project_id, developer_id));
+        create index assignment_by_developer on assignment (developer_id)
+        """,
+    ),
   ]
 }

@@ -35,3 +35,22 @@ pub fn give_rate(developer: Person, hourly_rate: Int) {
   body = json.object().put("hourly_rate", hourly_rate).finish()
   expect partner().put("/accounts/{developer.id}/rate", body).status() == 204
 }
+
+// A project, with people of its own.
+pub data Job { path: Text, manager: Person, developer: Person, client: Person }
+
+pub fn project_body(name: Str, manager: Person, client: Person) -> Text {
+  json.object().put("name", name).put("manager_id", manager.id).put("client_id", client.id).finish()
+}
+
+// Its developer costs 50 an hour.
+pub fn start_project(name: Str) -> Job {
+  manager = add_person("{name} manager", "manager")
+  developer = add_person("{name} developer", "developer")
+  client = add_person("{name} client", "client")
+  give_rate(developer, 50)
+
+  id = partner().post("/projects", project_body(name, manager, client)).int_at("id")
+  expect manager.api.put("/projects/{id}/developers/{developer.id}", "").status() == 204
+  Job { path: "/projects/{id}", manager, developer, client }
+}
