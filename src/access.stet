@@ -144,3 +144,20 @@ pub fn projects_of(user: SignedIn<Text>) -> sql.Rows<Projects> {
 pub fn team(manager: Manager) -> sql.Writable<Assignments, sql.Everyone> {
   Assignments.rows().restrict_to("project_id = {manager.on.project.id}")
 }
+
+// ## Deliverables
+
+pub type Deliverables {}
+
+Deliverables is tables.Shared {
+  name = "deliverable"
+  fixed = ["project_id"]
+}
+
+pub fn deliverables(participant: Participant) -> sql.Rows<Deliverables> {
+  Deliverables.rows().where("project_id = {participant.project.id}").read_only()
+}
+
+pub fn deliverables_to_manage(manager: Manager) -> sql.Writable<Deliverables, sql.Everyone> {
+  Deliverables.rows().restrict_to("project_id = {manager.on.project.id}")
+}

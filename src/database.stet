@@ -46,5 +46,15 @@ pub Migrations is db.Schema {
         create index assignment_by_developer on assignment (developer_id)
         """,
     ),
+    db.step(
+      "create_deliverable",
+      """
+        create table deliverable (
+          id bigserial primary key,
+          project_id bigint not null references project,
+          name text not null,
+          unique (project_id, id))
+        """,
+    ),
   ]
 }

@@ -54,3 +54,7 @@ pub fn start_project(name: Str) -> Job {
   expect manager.api.put("/projects/{id}/developers/{developer.id}", "").status() == 204
   Job { path: "/projects/{id}", manager, developer, client }
 }
+
+pub fn Job.add_deliverable(self, name: Str) -> Int {
+  @manager.api.post("{@path}/deliverables", json.object().put("name", name).finish()).int_at("id")
+}

@@ -1,5 +1,12 @@
 // The values that requests carry, with their ranges.
+import json { Json }
+import sql { Row }
 import server/owned
+
+pub const max_deliverables = 500  // for each project
+
+// The reply to a request that adds a row.
+pub data Added is Json, Row { id: Int }
 
 // Reads a list's `after` and `limit` from the query string.
 pub type Paging = owned.Wanted<100>
