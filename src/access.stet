@@ -81,6 +81,16 @@ pub Manager is verbs.Caller<Text> {
   }
 }
 
+// The project's client. Not even a partner stands in for them.
+pub check Client { pub readonly on: Participant }
+
+pub Client is verbs.Caller<Text> {
+  checks = ["on the project", "client"]
+  fn admit(take by: SignedIn<Text>, given: InProject, edit tx: Tx) -> Client {
+    Client { on: find_participant(by, given, edit tx, [:client]) }
+  }
+}
+
 // ## Accounts
 
 pub type Accounts {}
@@ -160,4 +170,36 @@ pub fn deliverables(participant: Participant) -> sql.Rows<Deliverables> {
 
 pub fn deliverables_to_manage(manager: Manager) -> sql.Writable<Deliverables, sql.Everyone> {
   Deliverables.rows().restrict_to("project_id = {manager.on.project.id}")
+}
+
+// ## Changes
+
+pub type Changes {}
+
+Changes is tables.Shared {
+  name = "change_request"
+  fixed = ["project_id", "reason"]
+}
+
+pub type ChangeLines {}
+ChangeLines is tables.Shared { name = "change_line" }
+
+pub fn changes(participant: Participant) -> sql.Rows<Changes> {
+  Changes.rows().where("project_id = {participant.project.id}").read_only()
+}
+
+pub fn changes_to_propose(manager: Manager) -> sql.Writable<Changes, sql.Everyone> {
+  Changes.rows().restrict_to("project_id = {manager.on.project.id}")
+}
+
+pub fn changes_to_decide(client: Client) -> sql.Writable<Changes, sql.Everyone> {
+  Changes.rows().restrict_to("project_id = {client.on.project.id}")
+}
+
+pub fn lines(participant: Participant) -> sql.Rows<ChangeLines> {
+  ChangeLines.rows().where("project_id = {participant.project.id}").read_only()
+}
+
+pub fn lines_to_propose(manager: Manager) -> sql.Writable<ChangeLines, sql.Everyone> {
+  ChangeLines.rows().restrict_to("project_id = {manager.on.project.id}")
 }

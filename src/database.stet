@@ -1,5 +1,6 @@
 // The tables, and the rules that the database keeps for every route.
 import server/db
+import server/db_rules
 import server/idempotency_sql
 
 pub type Migrations {}
@@ -56,5 +57,51 @@ pub Migrations is db.Schema {
           unique (project_id, id))
         """,
     ),
+    db.step(
+      "create_change_request",
+      """
+        create table change_request (
+          id bigserial primary key,
+          project_id bigint not null references project,
+          reason text not null,
+          status text not null default 'pending'
+            check (status in ('pending', 'approved', 'rejected', 'withdrawn')),
+          proposed_by bigint not null references account,
+          proposed_on date not null,
+          decided_by bigint references account,
+          decided_on date,
+          check ((status = 'pending') = (decided_on is null)),
+          unique (project_id, id));
+        create unique index one_pending_change on change_request (project_id)
+          where status = 'pending';
+        create table change_line (
+          project_id bigint not null,
+          change_id bigint not null,
+          deliverable_id bigint not null,
+          budget numeric(12, 2) not null check (budget >= 0),
+          starts_on date not null,
+          due_on date not null check (due_on >= starts_on),
+          primary key (change_id, deliverable_id),
+          foreign key (project_id, change_id) references change_request (project_id, id),
+          foreign key (project_id, deliverable_id) references deliverable (project_id, id));
+        create index change_line_by_deliverable on change_line (project_id, deliverable_id, change_id)
+        """,
+    ),
+    db_rules.on_update("decision_is_final", "change_request", "old.status = 'pending'"),
+    db_rules.on_update(
+      "client_approves",
+      "change_request",
+      """
+        new.status <> 'approved'
+        or new.decided_by = (select client_id from project where id = new.project_id)
+        """,
+    ),
+    db_rules.on_insert(
+      "line_comes_before_decision",
+      "change_line",
+      "(select status from change_request where id = new.change_id) = 'pending'",
+    ),
+    db_rules.on_update("line_is_final", "change_line", "false"),
+    db_rules.on_delete("line_is_kept", "change_line", "false"),
   ]
 }

@@ -2,11 +2,13 @@
 // clock. Each scene starts on Monday 2027-03-01.
 import json
 import keys { FakeKeys }
+import time { Date }
 import server/db { Schema }
-import server/scenarios { TestClient, as_user }
+import server/scenarios { Reply, TestClient, as_user }
 import server/test_db
 import ./database
 import ./main
+import ./samples { march }
 
 const admin_token: Str = "the admin's token for tests"
 
@@ -57,4 +59,19 @@ pub fn start_project(name: Str) -> Job {
 
 pub fn Job.add_deliverable(self, name: Str) -> Int {
   @manager.api.post("{@path}/deliverables", json.object().put("name", name).finish()).int_at("id")
+}
+
+pub data SentLine is json.Json { deliverable_id: Int, budget: Int, starts_on: Date, due_on: Date }
+
+pub fn line(deliverable_id: Int, budget: Int, starts: Int, due: Int) -> SentLine {
+  SentLine { deliverable_id, budget, starts_on: march(starts), due_on: march(due) }
+}
+
+pub fn Job.propose(self, lines: [SentLine]) -> Reply {
+  body = json.object().put("reason", "As agreed").put("lines", lines).finish()
+  @manager.api.post("{@path}/changes", body)
+}
+
+pub fn Job.approve(self, change_id: Int) -> Reply {
+  @client.api.post("{@path}/changes/{change_id}/approve", "")
 }

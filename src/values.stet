@@ -1,6 +1,7 @@
 // The values that requests carry, with their ranges.
 import json { Json }
 import sql { Row }
+import time { Date }
 import server/owned
 
 pub const max_deliverables = 500  // for each project
@@ -12,6 +13,10 @@ pub data Added is Json, Row { id: Int }
 pub type Paging = owned.Wanted<100>
 
 pub type Name = Text where not it.is_blank() and it.char_count() <= 100
+pub type Remark = Text where not it.is_blank() and it.char_count() <= 2000
+
+// The range catches a mistyped year, and keeps arithmetic on schedules far from overflow.
+pub type Day = Date where 2000 <= it.year <= 2199, "must be in the years 2000 to 2199"
 
 // An amount in the agency's one currency.
 pub type Money = Decimal(2)

@@ -1,0 +1,63 @@
+import keys
+import tasks
+import server/scenarios
+import ./scenes { line, partner, start_project, test_keys, with_server }
+
+with scenarios
+with Keys, keys.KeyChecks = test_keys()
+
+test "only the project's client approves a change, and only once" {
+  with_server(() => {
+    (shop, game) = (start_project("shop"), start_project("game"))
+    id = shop.propose([line(shop.add_deliverable("Login"), 250, 1, 10)]).int_at("id")
+    change = "{shop.path}/changes/{id}"
+    for api in [partner(), shop.manager.api, shop.developer.api] {
+      expect api.post("{change}/approve", "").status() == 403
+    }
+
+    expect game.client.api.post("{change}/approve", "").status() == 404
+    expect game.approve(id).status() == 404
+    expect shop.approve(id).status() == 204
+    expect shop.client.api.post("{change}/reject", "").text_at("code") == "already_decided"
+
+    shown = shop.client.api.get(change)
+    expect shown.text_at("status") == "approved" and shown.text_at("decided_on") == "2027-03-01"
+    expect shown.json_at("lines")
+      == `[{"deliverable_id":1,"budget":250.00,"starts_on":"2027-03-01","due_on":"2027-03-10"}]`
+  })
+}
+
+test "a change's lines must make sense" {
+  with_server(() => {
+    shop = start_project("shop")
+    (login, foreign) = (shop.add_deliverable("Login"), start_project("game").add_deliverable("Map"))
+    expect shop.propose([]).status() == 400
+    expect shop.propose([line(login, -1, 1, 2)]).status() == 400
+    expect shop.propose([line(login, 1, 2, 1)]).status() == 400
+    expect shop.propose([line(login, 1, 1, 99_000)]).status() == 400
+    expect shop.propose([line(login, 1, 1, 2), line(login, 2, 1, 2)]).status() == 400
+    expect shop.propose([line(foreign, 1, 1, 2)]).status() == 400
+    expect shop.client.api.get("{shop.path}/changes").int_at("items.size") == 0
+  })
+}
+
+test "of proposals or decisions that are made at once, only one stands" {
+  with_server(() => {
+    shop = start_project("shop")
+    login = shop.add_deliverable("Login")
+    proposed = tasks.map_index(2, _ => shop.propose([line(login, 250, 1, 10)]).status())
+    expect proposed.sorted() == [201, 409]
+
+    id = shop.client.api.get("{shop.path}/changes").int_at("items.0.id")
+    change = "{shop.path}/changes/{id}"
+    people = [shop.client, shop.client, shop.manager]
+    verbs = ["approve", "reject", "withdraw"]
+    decided = tasks.map_index(3, at => people[at].api.post("{change}/{verbs[at]}", "").status())
+    expect decided.sorted() == [204, 409, 409]
+
+    winner = decided.find(204) else panic("one of them won")
+    expect shop.client.api.get(change).text_at("status")
+      == ["approved", "rejected", "withdrawn"][winner]
+    expect shop.propose([line(login, 300, 1, 10)]).status() == 201
+  })
+}
