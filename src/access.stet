@@ -172,6 +172,10 @@ pub fn deliverables_to_manage(manager: Manager) -> sql.Writable<Deliverables, sq
   Deliverables.rows().restrict_to("project_id = {manager.on.project.id}")
 }
 
+pub fn deliverables_to_review(client: Client) -> sql.Writable<Deliverables, sql.Everyone> {
+  Deliverables.rows().restrict_to("project_id = {client.on.project.id}")
+}
+
 // ## Changes
 
 pub type Changes {}

@@ -62,9 +62,24 @@ fn check_lines(manager: Manager, edit tx: Tx, lines: [Line]) {
     fail error.bad_request("each line must name a different deliverable of this project")
   }
 
+  check_none_accepted(manager.on, edit tx, lines)
+
   stored = row.required(tx.one<Int>("select count(*) from {access.lines(manager.on)}"))
   if stored + lines.size > max_lines {
     fail error.conflict("The project has no room for more changes.", code: "quota")
+  }
+}
+
+// What has been earned is settled. A lower budget would leave it earning more than is approved, and
+// a higher one would earn value with no work.
+fn check_none_accepted(participant: Participant, edit tx: Tx, lines: [Line]) {
+  accepted = tx.one<Int>("""
+    select id from {access.deliverables(participant)}
+    where id = any({lines.map(line => line.deliverable_id)}) and status = 'accepted' limit 1
+    """)
+
+  if accepted is not none {
+    fail error.conflict("An accepted deliverable can't be changed.", code: "already_accepted")
   }
 }
 
@@ -119,6 +134,9 @@ fn decide(
   if error.found(tx.find<Change>(changes, id)).status != :pending {
     fail error.conflict("That change has already been decided.", code: "already_decided")
   }
+
+  // One of its deliverables may have been accepted since it was proposed.
+  if status == :approved { check_none_accepted(by, edit tx, lines_of(by, edit tx, id)) }
 
   tx.must_change("""
     update {changes}

@@ -103,5 +103,34 @@ pub Migrations is db.Schema {
     ),
     db_rules.on_update("line_is_final", "change_line", "false"),
     db_rules.on_delete("line_is_kept", "change_line", "false"),
+    db.step(
+      "add_acceptance",
+      """
+        alter table deliverable
+          add status text not null default 'open' check (status in ('open', 'submitted', 'accepted')),
+          add feedback text,
+          add accepted_by bigint references account,
+          add accepted_on date,
+          add check ((status = 'accepted') = (accepted_on is not null))
+        """,
+    ),
+    db_rules.on_update("acceptance_is_final", "deliverable", "old.status <> 'accepted'"),
+    db_rules.on_update(
+      "client_accepts",
+      "deliverable",
+      """
+        new.status <> 'accepted'
+        or new.accepted_by = (select client_id from project where id = new.project_id)
+        """,
+    ),
+    db_rules.on_update(
+      "earned_budget_is_final",
+      "change_request",
+      """
+        new.status <> 'approved' or not exists (
+          select 1 from change_line join deliverable on deliverable.id = change_line.deliverable_id
+          where change_line.change_id = new.id and deliverable.status = 'accepted')
+        """,
+    ),
   ]
 }

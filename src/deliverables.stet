@@ -3,16 +3,21 @@
 import error
 import json { Json }
 import sql { Row }
+import time { Date }
 import server/db { Page, Tx }
 import server/http { Created }
 import server/row
 import server/verbs { Verbs }
-import ./access { Manager, Participant }
-import ./values { Added, Name, Paging, max_deliverables }
+import ./access { Client, Manager, Participant }
+import ./calendar
+import ./values { Added, Money, Name, Paging, Remark, max_deliverables }
 
 pub fn add_routes(edit router: http.Router<Text>) {
   router.change("POST /projects/:project/deliverables", add_deliverable)
   router.query("GET /projects/:project/deliverables", list_deliverables)
+  router.change("POST /projects/:project/deliverables/:id/submit", submit)
+  router.change("POST /projects/:project/deliverables/:id/accept", accept)
+  router.change("POST /projects/:project/deliverables/:id/reject", reject)
 }
 
 data NewDeliverable is Json { name: Name }
@@ -29,9 +34,78 @@ fn add_deliverable(manager: Manager, edit tx: Tx, new: NewDeliverable) -> Create
     """)))
 }
 
-data Deliverable is Row { id: Int, name: Text }
+type Status = open | submitted | accepted
+Status is Json
+Status is Row
+
+// The budget and the schedule are none until a change to them has been approved.
+data Deliverable is Row {
+  id: Int,
+  name: Text,
+  status: Status,
+  budget: Money?,
+  starts_on: Date?,
+  due_on: Date?,
+  accepted_on: Date?,
+  feedback: Text?,
+}
+
 Deliverable is Json { writes_null = true }
 
+fn with_approved_terms(participant: Participant) -> sql.Rows<Deliverable> {
+  """
+    select deliverable.*, terms.budget, terms.starts_on, terms.due_on
+    from {access.deliverables(participant)} left join lateral (
+      select budget, starts_on, due_on
+      from {access.lines(participant)}
+      join {access.changes(participant)} on change_request.id = change_line.change_id
+      where change_line.deliverable_id = deliverable.id and change_request.status = 'approved'
+      order by change_line.change_id desc limit 1) terms on true
+    """
+}
+
 fn list_deliverables(participant: Participant, edit tx: Tx, paging: Paging) -> Page<Deliverable> {
-  tx.page<Deliverable>(access.deliverables(participant), "id", paging.page())
+  tx.page<Deliverable>(with_approved_terms(participant), "id", paging.page())
+}
+
+fn find_with_status(participant: Participant, edit tx: Tx, id: Int, status: Status) -> Deliverable {
+  deliverable = error.found(tx.find<Deliverable>(with_approved_terms(participant), id))
+  if deliverable.status == status { return deliverable }
+  fail match deliverable.status {
+    :open => error.conflict("That deliverable hasn't been submitted.", code: "not_submitted")
+    :submitted => error.conflict("That deliverable is with the client.", code: "already_submitted")
+    :accepted => error.conflict("That deliverable has been accepted.", code: "already_accepted")
+  }
+}
+
+fn Deliverable.check_funded(self) {
+  if @budget is some(budget) and budget > 0 { return }
+  fail error.conflict("That deliverable has no approved budget.", code: "no_budget")
+}
+
+fn submit(manager: Manager, edit tx: Tx, id: Int) {
+  find_with_status(manager.on, edit tx, id, :open).check_funded()
+  tx.must_change(
+    "update {access.deliverables_to_manage(manager)} set status = 'submitted' where id = {id}"
+  )
+}
+
+fn accept(client: Client, edit tx: Tx, id: Int) {
+  find_with_status(client.on, edit tx, id, :submitted).check_funded()
+  tx.must_change("""
+    update {access.deliverables_to_review(client)}
+    set status = 'accepted', accepted_by = {client.on.account_id}, accepted_on = {calendar.today()}
+    where id = {id}
+    """)
+}
+
+data Rejection is Json { feedback: Remark }
+
+fn reject(client: Client, edit tx: Tx, id: Int, rejection: Rejection) {
+  _ = find_with_status(client.on, edit tx, id, :submitted)
+  tx.must_change("""
+    update {access.deliverables_to_review(client)}
+    set status = 'open', feedback = {rejection.feedback}
+    where id = {id}
+    """)
 }

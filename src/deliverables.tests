@@ -1,6 +1,6 @@
 import keys
 import server/scenarios
-import ./scenes { start_project, test_keys, with_server }
+import ./scenes { line, partner, start_project, test_keys, with_server }
 
 with scenarios
 with Keys, keys.KeyChecks = test_keys()
@@ -15,5 +15,62 @@ test "a manager adds deliverables, which everyone on the project sees" {
     }
 
     expect game.client.api.get("{game.path}/deliverables").int_at("items.size") == 0
+  })
+}
+
+test "a deliverable shows its last approved terms" {
+  with_server(() => {
+    shop = start_project("shop")
+    login = shop.plan(250, 1, 10)
+    shop.agree([line(login, 300, 1, 12)])
+    expect shop.propose([line(login, 999, 1, 30)]).status() == 201
+
+    listed = shop.client.api.get("{shop.path}/deliverables")
+    expect listed.json_at("items.0.budget") == "300.00"
+    expect listed.text_at("items.0.due_on") == "2027-03-12"
+  })
+}
+
+test "only the client accepts submitted work, or sends it back" {
+  with_server(() => {
+    shop = start_project("shop")
+    login = shop.plan(250, 1, 10)
+    path = "{shop.path}/deliverables/{login}"
+    expect shop.accept(login).text_at("code") == "not_submitted"
+    expect shop.submit(login).status() == 204
+    for api in [partner(), shop.manager.api, shop.developer.api] {
+      expect api.post("{path}/accept", "").status() == 403
+    }
+
+    expect shop.client.api.post("{path}/reject", `{"feedback":"Too slow"}`).status() == 204
+    expect shop.manager.api.get("{shop.path}/deliverables").text_at("items.0.feedback")
+      == "Too slow"
+    shop.deliver(login)
+    expect shop.accept(login).text_at("code") == "already_accepted"
+    expect shop.client.api.post("{path}/reject", `{"feedback":"Oops"}`).status() == 409
+  })
+}
+
+test "work with no approved budget can't be submitted or accepted" {
+  with_server(() => {
+    shop = start_project("shop")
+    expect shop.submit(shop.add_deliverable("Cart")).text_at("code") == "no_budget"
+
+    login = shop.plan(250, 1, 10)
+    expect shop.submit(login).status() == 204
+    shop.agree([line(login, 0, 1, 10)])
+    expect shop.accept(login).text_at("code") == "no_budget"
+  })
+}
+
+test "an accepted deliverable's budget can't change, even by an earlier proposal" {
+  with_server(() => {
+    shop = start_project("shop")
+    login = shop.plan(250, 1, 10)
+    cut = shop.propose([line(login, 100, 1, 10)]).int_at("id")
+    shop.deliver(login)
+    expect shop.approve(cut).text_at("code") == "already_accepted"
+    expect shop.manager.api.post("{shop.path}/changes/{cut}/withdraw", "").status() == 204
+    expect shop.propose([line(login, 900, 1, 10)]).text_at("code") == "already_accepted"
   })
 }

@@ -75,3 +75,26 @@ pub fn Job.propose(self, lines: [SentLine]) -> Reply {
 pub fn Job.approve(self, change_id: Int) -> Reply {
   @client.api.post("{@path}/changes/{change_id}/approve", "")
 }
+
+pub fn Job.agree(self, lines: [SentLine]) {
+  expect @approve(@propose(lines).int_at("id")).status() == 204
+}
+
+// Adds a deliverable with approved terms, and returns its id.
+pub fn Job.plan(self, budget: Int, starts: Int, due: Int) -> Int {
+  id = @add_deliverable("Feature")
+  @agree([line(id, budget, starts, due)])
+  id
+}
+
+pub fn Job.submit(self, id: Int) -> Reply {
+  @manager.api.post("{@path}/deliverables/{id}/submit", "")
+}
+
+pub fn Job.accept(self, id: Int) -> Reply {
+  @client.api.post("{@path}/deliverables/{id}/accept", "")
+}
+
+pub fn Job.deliver(self, id: Int) {
+  expect @submit(id).status() == 204 and @accept(id).status() == 204
+}
