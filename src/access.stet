@@ -9,9 +9,11 @@ import time { Date }
 import server/auth
 import server/db { Tx }
 import server/http { SignedIn, Staff }
+import server/row
 import server/row_ids { Id }
 import server/tables
 import server/verbs
+import ./values { HourlyRate }
 
 // ## Callers
 
@@ -91,6 +93,25 @@ pub Client is verbs.Caller<Text> {
   }
 }
 
+pub check Developer { pub readonly on: Participant }
+
+pub Developer is verbs.Caller<Text> {
+  checks = ["on the project", "developer"]
+  fn admit(take by: SignedIn<Text>, given: InProject, edit tx: Tx) -> Developer {
+    Developer { on: find_participant(by, given, edit tx, [:developer]) }
+  }
+}
+
+// Anyone on the project but its client.
+pub check Employee { pub readonly on: Participant }
+
+pub Employee is verbs.Caller<Text> {
+  checks = ["on the project", "not a client"]
+  fn admit(take by: SignedIn<Text>, given: InProject, edit tx: Tx) -> Employee {
+    Employee { on: find_participant(by, given, edit tx, [:developer, :manager, :partner]) }
+  }
+}
+
 // ## Accounts
 
 pub type Accounts {}
@@ -112,6 +133,14 @@ pub data Colleague is Json, Row { id: Int, name: Text }
 // Every developer, without their rate.
 pub fn developers(_: Manager) -> sql.Rows<Colleague> {
   "select id, name from {Accounts.rows()} where role = 'developer'"
+}
+
+pub fn own_rate(developer: Developer, edit tx: Tx) -> HourlyRate? {
+  row.required(
+    tx.one<HourlyRate?>(
+      "select hourly_rate from {Accounts.rows()} where id = {developer.on.account_id}"
+    )
+  )
 }
 
 // ## Projects
@@ -206,4 +235,25 @@ pub fn lines(participant: Participant) -> sql.Rows<ChangeLines> {
 
 pub fn lines_to_propose(manager: Manager) -> sql.Writable<ChangeLines, sql.Everyone> {
   ChangeLines.rows().restrict_to("project_id = {manager.on.project.id}")
+}
+
+// ## Time entries
+// These hold costs, so no public function here takes a caller who could be a client.
+
+pub type TimeEntries {}
+TimeEntries is tables.Shared { name = "time_entry" }
+
+pub fn own_entries(developer: Developer) -> sql.Writable<TimeEntries, sql.Everyone> {
+  entries_of(developer.on)
+}
+
+pub fn entries(employee: Employee) -> sql.Writable<TimeEntries, sql.Everyone> {
+  entries_of(employee.on)
+}
+
+// A developer reaches only their own.
+fn entries_of(participant: Participant) -> sql.Writable<TimeEntries, sql.Everyone> {
+  rows = TimeEntries.rows().restrict_to("project_id = {participant.project.id}")
+  if participant.role is :manager | :partner { return rows }
+  rows.restrict_to("developer_id = {participant.account_id}")
 }

@@ -132,5 +132,33 @@ pub Migrations is db.Schema {
           where change_line.change_id = new.id and deliverable.status = 'accepted')
         """,
     ),
+    db.step(
+      "create_time_entry",
+      """
+        create table time_entry (
+          id bigserial primary key,
+          project_id bigint not null,
+          developer_id bigint not null references account,
+          deliverable_id bigint not null,
+          worked_on date not null,
+          hours numeric(4, 2) not null check (hours > 0),
+          cost numeric(12, 2) not null check (cost >= 0),
+          booked_on date not null,
+          reversed_on date check (reversed_on >= booked_on),
+          foreign key (project_id, deliverable_id) references deliverable (project_id, id));
+        create index time_entry_by_project on time_entry (project_id, id);
+        create index time_entry_by_day on time_entry (developer_id, worked_on)
+        """,
+    ),
+    db_rules.on_insert(
+      "day_has_24_hours",
+      "time_entry",
+      """
+        24 >= (
+          select coalesce(sum(hours), 0) from time_entry
+          where developer_id = new.developer_id and worked_on = new.worked_on and reversed_on is null)
+        """,
+      message: "That would be more than 24 hours in one day.",
+    ),
   ]
 }

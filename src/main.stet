@@ -11,6 +11,7 @@ import server/http
 import ./access { Role }
 import ./accounts
 import ./database
+import ./hours
 import ./changes
 import ./deliverables
 import ./projects
@@ -20,6 +21,7 @@ fn add_routes(edit router: http.Router<Text>) {
   projects.add_routes(edit router)
   deliverables.add_routes(edit router)
   changes.add_routes(edit router)
+  hours.add_routes(edit router)
   router.health("/healthz", () => true)
 }
 

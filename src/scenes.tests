@@ -98,3 +98,19 @@ pub fn Job.accept(self, id: Int) -> Reply {
 pub fn Job.deliver(self, id: Int) {
   expect @submit(id).status() == 204 and @accept(id).status() == 204
 }
+
+pub fn entry_body(deliverable_id: Int, day: Int, hours: Int) -> Text {
+  json.object()
+    .put("deliverable_id", deliverable_id)
+    .put("worked_on", march(day))
+    .put("hours", hours)
+    .finish()
+}
+
+pub fn Job.log(self, deliverable_id: Int, day: Int, hours: Int) -> Reply {
+  @developer.api.post("{@path}/hours", entry_body(deliverable_id, day, hours))
+}
+
+pub fn Job.void(self, entry_id: Int) -> Reply {
+  @developer.api.post("{@path}/hours/{entry_id}/void", "")
+}
