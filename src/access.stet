@@ -251,6 +251,8 @@ pub fn entries(employee: Employee) -> sql.Writable<TimeEntries, sql.Everyone> {
   entries_of(employee.on)
 }
 
+pub fn all_entries(manager: Manager) -> sql.Rows<TimeEntries> { entries_of(manager.on).read_only() }
+
 // A developer reaches only their own.
 fn entries_of(participant: Participant) -> sql.Writable<TimeEntries, sql.Everyone> {
   rows = TimeEntries.rows().restrict_to("project_id = {participant.project.id}")

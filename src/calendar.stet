@@ -3,6 +3,14 @@ import time { Date }
 
 pub fn today() -> Date { time.date(Clock.now()) }
 
+pub fn days_after(day: Date, days: Int) -> Date {
+  day.plus_days(days) else panic("projects are far from the calendar's ends")
+}
+
+pub fn mondays(first: Date, last: Date) -> List<Date> {
+  first.through(last).filter(day => day.weekday() == 1)
+}
+
 // Returns the day on which a cost or a correction for `day` counts. If that day's week is closed it
 // counts today, so that it's neither lost nor written into the past.
 pub fn booking_day(day: Date, first_open_week: Date, today: Date) -> Date {

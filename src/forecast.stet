@@ -1,6 +1,7 @@
 // Forecasts a project's final cost and finish date, supposing that it goes on as it has so far.
 import json { Json }
 import time { Date }
+import ./calendar
 import ./plan { Plan }
 import ./values { Money }
 
@@ -95,5 +96,5 @@ fn earned_ticks(plan: Plan, start: Date, duration: Int) -> Int {
 }
 
 fn planned_after(plan: Plan, start: Date, days: Int) -> Money {
-  plan.planned_by(start.plus_days(days - 1) else panic("a plan is far from the calendar's ends"))
+  plan.planned_by(calendar.days_after(start, days - 1))
 }

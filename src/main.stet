@@ -11,6 +11,7 @@ import server/http
 import ./access { Role }
 import ./accounts
 import ./database
+import ./weeks
 import ./hours
 import ./changes
 import ./deliverables
@@ -22,6 +23,7 @@ fn add_routes(edit router: http.Router<Text>) {
   deliverables.add_routes(edit router)
   changes.add_routes(edit router)
   hours.add_routes(edit router)
+  weeks.add_routes(edit router)
   router.health("/healthz", () => true)
 }
 

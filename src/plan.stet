@@ -97,13 +97,17 @@ proof fn deliverable_is_not_rewritten(earlier: History, later: History, day: Dat
   claim later.as_of(day) == earlier.as_of(day)
 }
 
-// A day's plan is the same after any later approvals and acceptances, even of new deliverables.
+// The same for a whole project, which may also have gained deliverables.
+pub spec fn grew_after(earlier: [History], later: [History], day: Date) -> Bool {
+  earlier.size <= later.size
+    and (every at in 0..earlier.size { only_adds_after(earlier[at], later[at], day) })
+    and (every at in earlier.size..later.size {
+      later[at].revisions.all(revision => revision.approved_on > day)
+    })
+}
+
 pub proof fn plan_is_not_rewritten(earlier: [History], later: [History], day: Date) {
-  require earlier.size <= later.size
-  require every at in 0..earlier.size { only_adds_after(earlier[at], later[at], day) }
-  require every at in earlier.size..later.size {
-    later[at].revisions.all(revision => revision.approved_on > day)
-  }
+  require grew_after(earlier, later, day)
 
   claim Plan.as_of(later, day) == Plan.as_of(earlier, day)
 

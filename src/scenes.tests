@@ -4,7 +4,7 @@ import json
 import keys { FakeKeys }
 import time { Date }
 import server/db { Schema }
-import server/scenarios { Reply, TestClient, as_user }
+import server/scenarios { Reply, TestClient, as_user, kill, start, wait }
 import server/test_db
 import ./database
 import ./main
@@ -113,4 +113,13 @@ pub fn Job.log(self, deliverable_id: Int, day: Int, hours: Int) -> Reply {
 
 pub fn Job.void(self, entry_id: Int) -> Reply {
   @developer.api.post("{@path}/hours/{entry_id}/void", "")
+}
+
+pub fn Job.figures(self) -> Reply { @manager.api.get("{@path}/figures") }
+
+// Time passes quickest while the server is off.
+pub fn pass_days(days: Int) {
+  kill()
+  wait(24h * days)
+  start([])
 }

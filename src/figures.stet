@@ -1,0 +1,92 @@
+// A project's figures as they stood at the end of a day.
+import format
+import json { Json }
+import sql { Row }
+import time { Date }
+import ./forecast { Forecast, Stage }
+import ./plan { History, Plan, grew_after }
+import ./values { Money }
+
+type Ratio = Decimal(2)
+
+fn ratio(part: Money, whole: Money) -> Ratio? { Ratio.from_ratio(part.units, whole.units, :down) }
+
+// What everyone on a project may see, including its client. It's made from the plan alone.
+pub data Progress {
+  as_of: Date,
+  stage: Stage,
+  budget: Money,
+  planned_value: Money,
+  earned_value: Money,
+  percent_complete: Ratio?,
+  schedule_variance: Money,
+  schedule_index: Ratio?,
+  due_on: Date?,
+}
+
+pub Progress is Json { writes_null = true }
+
+pub fn Progress.of(plan: Plan) -> Progress {
+  (budget, planned, earned) = (plan.budget(), plan.planned_value(), plan.earned_value())
+  Progress {
+    as_of: plan.day,
+    stage: forecast.stage(plan),
+    budget,
+    planned_value: planned,
+    earned_value: earned,
+    percent_complete: ratio(earned * 100, budget),
+    schedule_variance: earned - planned,
+    schedule_index: ratio(earned, planned),
+    due_on: plan.due_on(),
+  }
+}
+
+// The labor that was booked on one day, less what was reversed on it.
+pub data DailyCost is Row { day: Date, amount: Money }
+
+// What managers and partners see.
+pub data Figures {
+  progress: format.Flat<Progress>,
+  actual_cost: Money,
+  cost_variance: Money,
+  cost_index: Ratio?,
+  forecast: Forecast?,
+}
+
+pub Figures is Json { writes_null = true }
+
+pub fn Figures.of(plan: Plan, costs: [DailyCost]) -> Figures {
+  // Hours earn nothing, since progress is the same whatever the costs are.
+  claim result.progress.value == Progress.of(plan)
+  claim result.progress.value.earned_value == plan.earned_value()
+  claim result.progress.value.earned_value <= result.progress.value.budget
+  claim (result.forecast is none) == (result.progress.value.stage == :too_early_to_judge)
+
+  progress = Progress.of(plan)
+  actual_cost = costs.filter(cost => cost.day <= plan.day).sum(cost => cost.amount)
+  Figures {
+    progress: format.Flat(progress),
+    actual_cost,
+    cost_variance: progress.earned_value - actual_cost,
+    cost_index: ratio(progress.earned_value, actual_cost),
+    forecast: forecast.of(plan, actual_cost),
+  }
+}
+
+// No approval, acceptance or cost that's dated after a day changes that day's figures.
+pub proof fn figures_are_not_rewritten(
+  earlier: [History],
+  later: [History],
+  earlier_costs: [DailyCost],
+  later_costs: [DailyCost],
+  day: Date,
+) {
+  require grew_after(earlier, later, day)
+  require later_costs.filter(cost => cost.day <= day)
+    == earlier_costs.filter(cost => cost.day <= day)
+
+  claim Figures.of(Plan.as_of(later, day), later_costs)
+    == Figures.of(Plan.as_of(earlier, day), earlier_costs)
+
+  plan.plan_is_not_rewritten(earlier, later, day)
+}

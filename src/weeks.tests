@@ -1,0 +1,69 @@
+import keys
+import server/scenarios { Reply }
+import ./scenes { give_rate, line, pass_days, start_project, test_keys, with_server }
+
+with scenarios
+with Keys, keys.KeyChecks = test_keys()
+
+// Returns one figure for each week.
+fn by_week(report: Reply, figure: Str) -> Text {
+  List
+    .filled_by(report.int_at("weeks.size"), at => report.json_at("weeks.{at}.totals.{figure}"))
+    .join(" ")
+}
+
+test "half the budget is gone with a quarter of the work done, which the client sees without costs" {
+  with_server(() => {
+    shop = start_project("shop")
+    (login, _) = (shop.plan(250, 1, 10), shop.plan(750, 11, 40))
+    _ = shop.log(login, day: 1, hours: 6)
+    pass_days(19)
+    _ = shop.log(login, day: 14, hours: 4)
+    shop.deliver(login)
+
+    shown = shop.figures()
+    expect by_week(shown, "planned_value") == "175.00 350.00 500.00"
+    expect by_week(shown, "earned_value") == "0.00 0.00 250.00"
+    expect by_week(shown, "actual_cost") == "300.00 500.00 500.00"
+
+    progress = `{"as_of":"2027-03-20","stage":"under_way","budget":1000.00,"planned_value":500.00,`
+      + `"earned_value":250.00,"percent_complete":25.00,"schedule_variance":-250.00,`
+      + `"schedule_index":0.50,"due_on":"2027-04-09"`
+    expect shown.json_at("current")
+      == progress
+        + `,"actual_cost":500.00,"cost_variance":-250.00,"cost_index":0.50,`
+        + `"forecast":{"final_cost":2000.00,"loss":1000.00,"finish_on":"2027-05-19"}}`
+    for person in [shop.client, shop.developer] {
+      expect person.api.get("{shop.path}/progress").json_at("current") == progress + `}`
+      expect person.api.get("{shop.path}/figures").status() == 403
+    }
+  })
+}
+
+test "hours, submissions and proposals earn nothing, and don't show in the client's report" {
+  with_server(() => {
+    shop = start_project("shop")
+    login = shop.plan(250, 1, 10)
+    before = shop.client.api.get("{shop.path}/progress").body
+    expect shop.log(login, day: 1, hours: 24).status() == 201
+    expect shop.submit(login).status() == 204
+    expect shop.propose([line(login, 900, 1, 2)]).status() == 201
+    expect shop.client.api.get("{shop.path}/progress").body == before
+
+    shown = shop.figures()
+    expect by_week(shown, "earned_value") == "0.00" and by_week(shown, "actual_cost") == "1200.00"
+    expect shown.text_at("current.stage") == "too_early_to_judge"
+    expect shown.json_at("current.forecast") == "null"
+  })
+}
+
+test "a new rate costs only the hours that are logged after it" {
+  with_server(() => {
+    shop = start_project("shop")
+    login = shop.add_deliverable("Login")
+    _ = shop.log(login, day: 1, hours: 2)
+    give_rate(shop.developer, 70)
+    _ = shop.log(login, day: 1, hours: 1)
+    expect by_week(shop.figures(), "actual_cost") == "170.00"
+  })
+}
