@@ -44,6 +44,10 @@ pub fn Progress.of(plan: Plan) -> Progress {
 // The labor that was booked on one day, less what was reversed on it.
 pub data DailyCost is Row { day: Date, amount: Money }
 
+pub fn cost_by(costs: [DailyCost], day: Date) -> Money {
+  costs.filter(cost => cost.day <= day).sum(cost => cost.amount)
+}
+
 // What managers and partners see.
 pub data Figures {
   progress: format.Flat<Progress>,
@@ -55,7 +59,7 @@ pub data Figures {
 
 pub Figures is Json { writes_null = true }
 
-pub fn Figures.of(plan: Plan, costs: [DailyCost]) -> Figures {
+pub fn Figures.of(plan: Plan, actual_cost: Money) -> Figures {
   // Hours earn nothing, since progress is the same whatever the costs are.
   claim result.progress.value == Progress.of(plan)
   claim result.progress.value.earned_value == plan.earned_value()
@@ -63,7 +67,6 @@ pub fn Figures.of(plan: Plan, costs: [DailyCost]) -> Figures {
   claim (result.forecast is none) == (result.progress.value.stage == :too_early_to_judge)
 
   progress = Progress.of(plan)
-  actual_cost = costs.filter(cost => cost.day <= plan.day).sum(cost => cost.amount)
   Figures {
     progress: format.Flat(progress),
     actual_cost,
@@ -85,8 +88,8 @@ pub proof fn figures_are_not_rewritten(
   require later_costs.filter(cost => cost.day <= day)
     == earlier_costs.filter(cost => cost.day <= day)
 
-  claim Figures.of(Plan.as_of(later, day), later_costs)
-    == Figures.of(Plan.as_of(earlier, day), earlier_costs)
+  claim Figures.of(Plan.as_of(later, day), cost_by(later_costs, day))
+    == Figures.of(Plan.as_of(earlier, day), cost_by(earlier_costs, day))
 
   plan.plan_is_not_rewritten(earlier, later, day)
 }

@@ -40,5 +40,8 @@ fn show_progress(participant: Participant, edit tx: Tx) -> Report<Progress> {
 fn show_figures(manager: Manager, edit tx: Tx) -> Report<Figures> {
   histories = ledger.histories(manager.on, edit tx)
   costs = ledger.costs(manager, edit tx)
-  report(manager.on.project, day => Figures.of(Plan.as_of(histories, day), costs))
+  report(
+    manager.on.project,
+    day => Figures.of(Plan.as_of(histories, day), figures.cost_by(costs, day)),
+  )
 }
