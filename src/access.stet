@@ -180,6 +180,10 @@ pub fn projects_of(user: SignedIn<Text>) -> sql.Rows<Projects> {
     .read_only()
 }
 
+pub fn managed_project(manager: Manager) -> sql.Writable<Projects, sql.Everyone> {
+  Projects.rows().restrict_to("id = {manager.on.project.id}")
+}
+
 pub fn team(manager: Manager) -> sql.Writable<Assignments, sql.Everyone> {
   Assignments.rows().restrict_to("project_id = {manager.on.project.id}")
 }

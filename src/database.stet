@@ -160,5 +160,40 @@ pub Migrations is db.Schema {
         """,
       message: "That would be more than 24 hours in one day.",
     ),
+    // A day's figures depend only on what's dated up to that day. So these keep closed weeks as
+    // they were, even against a copy of the server whose clock is behind.
+    db_rules.on_update(
+      "closed_week_stays_closed",
+      "project",
+      "new.first_open_week >= old.first_open_week and new.first_week = old.first_week",
+    ),
+    db_rules.on_update(
+      "decided_in_open_week",
+      "change_request",
+      "new.decided_on >= (select first_open_week from project where id = new.project_id)",
+    ),
+    db_rules.on_update(
+      "accepted_in_open_week",
+      "deliverable",
+      """
+        new.accepted_on is null
+        or new.accepted_on >= (select first_open_week from project where id = new.project_id)
+        """,
+    ),
+    db_rules.on_insert(
+      "booked_in_open_week",
+      "time_entry",
+      "new.booked_on >= (select first_open_week from project where id = new.project_id)",
+    ),
+    db_rules.on_update(
+      "entry_is_only_reversed",
+      "time_entry",
+      """
+        new.project_id = old.project_id and new.cost = old.cost and new.booked_on = old.booked_on
+        and old.reversed_on is null
+        and new.reversed_on >= (select first_open_week from project where id = new.project_id)
+        """,
+    ),
+    db_rules.on_delete("entry_is_kept", "time_entry", "false"),
   ]
 }

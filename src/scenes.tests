@@ -123,3 +123,7 @@ pub fn pass_days(days: Int) {
   wait(24h * days)
   start([])
 }
+
+pub fn Job.close_week(self, monday: Int) -> Reply {
+  @manager.api.post("{@path}/weeks/{march(monday)}/close", "")
+}

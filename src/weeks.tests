@@ -1,4 +1,5 @@
 import keys
+import tasks
 import server/scenarios { Reply }
 import ./scenes { give_rate, line, pass_days, start_project, test_keys, with_server }
 
@@ -65,5 +66,73 @@ test "a new rate costs only the hours that are logged after it" {
     give_rate(shop.developer, 70)
     _ = shop.log(login, day: 1, hours: 1)
     expect by_week(shop.figures(), "actual_cost") == "170.00"
+  })
+}
+
+test "a manager closes weeks that are over, and they stay closed" {
+  with_server(() => {
+    shop = start_project("shop")
+    pass_days(20)
+    expect shop.close_week(15).text_at("code") == "week_not_over"
+    expect shop.close_week(9).status() == 400 and shop.close_week(-6).status() == 404
+    expect shop.client.api.post("{shop.path}/weeks/2027-03-08/close", "").status() == 403
+    expect shop.close_week(8).status() == 204 and shop.close_week(1).status() == 204
+
+    shown = shop.figures()
+    expect [0, 1, 2].map(at => shown.json_at("weeks.{at}.is_closed")) == ["true", "true", "false"]
+  })
+}
+
+test "changes, late hours and corrections count in the open week, and not in a closed one" {
+  with_server(() => {
+    shop = start_project("shop")
+    (login, cart) = (shop.plan(250, 1, 5), shop.plan(700, 1, 14))
+    mistake = shop.log(login, day: 1, hours: 8).int_at("id")
+    shop.deliver(login)
+    pass_days(7)
+    expect shop.close_week(1).status() == 204
+    closed = shop.figures().json_at("weeks.0")
+
+    shop.agree([line(cart, 1400, 1, 3)])
+    _ = shop.plan(100, 1, 2)
+    shop.deliver(cart)
+    expect shop.log(cart, day: 2, hours: 3).status() == 201
+    expect shop.void(mistake).status() == 204
+
+    shown = shop.figures()
+    expect shown.json_at("weeks.0") == closed
+    expect by_week(shown, "budget") == "950.00 1750.00"
+    expect by_week(shown, "planned_value") == "600.00 1750.00"
+    expect by_week(shown, "earned_value") == "250.00 1650.00"
+    expect by_week(shown, "actual_cost") == "400.00 150.00"
+  })
+}
+
+test "writes that race with closing a week are neither lost nor slipped in after it" {
+  set_time_limit(5m)
+  with_server(() => {
+    shop = start_project("shop")
+    login = shop.plan(250, 1, 5)
+    expect shop.submit(login).status() == 204
+    cut = shop.propose([line(login, 100, 1, 5)]).int_at("id")
+    pass_days(7)
+
+    replies = simulate(only: [], () => tasks.map_index(4, at => match at {
+      0 => shop.log(login, day: 2, hours: 3)
+      1 => shop.approve(cut)
+      2 => shop.accept(login)
+      else => {
+        expect shop.close_week(1).status() == 204
+        shop.figures()
+      }
+    }))
+
+    shown = shop.figures()
+    expect shown.json_at("weeks.0") == replies[3].json_at("weeks.0")
+    expect shown.json_at("current.actual_cost") == "150.00"
+
+    budget = if replies[1].status() == 204 { "100.00" } else { "250.00" }
+    expect shown.json_at("current.budget") == budget
+    expect shown.json_at("current.earned_value") == budget
   })
 }

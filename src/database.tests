@@ -1,0 +1,71 @@
+import keys
+import sql
+import server/scenarios
+import server/test_db
+import ./scenes { line, pass_days, start_project, test_keys, with_server }
+
+with scenarios
+with Keys, keys.KeyChecks = test_keys()
+
+// Sends a write that no route would, and expects the named rule to stop it.
+fn expect_stopped_by(rule: Str, statement: sql.Statement) {
+  with db.Pool = db.new_pool(), db.Db = test_db.of_scene() {
+    db.transaction(tx => tx.must_change(statement)) catch e {
+      expect "{e}".contains(rule)
+      return
+    }
+  }
+
+  panic("the database allowed the write")
+}
+
+test "the database itself guards closed weeks, earned budgets and the client's say" {
+  with_server(() => {
+    // Deliverable 1 is accepted, and 2 is open. Change 3 is pending. The client is account 4.
+    shop = start_project("shop")
+    (login, cart) = (shop.plan(250, 1, 5), shop.plan(700, 1, 14))
+    _ = shop.log(login, day: 1, hours: 8)
+    shop.deliver(login)
+    _ = shop.propose([line(cart, 1, 1, 5)])
+    pass_days(7)
+    expect shop.close_week(1).status() == 204
+
+    expect_stopped_by("closed_week_stays_closed", "update project set first_open_week = first_week")
+    expect_stopped_by("line_is_final", "update change_line set budget = 5")
+    expect_stopped_by("line_is_kept", "delete from change_line")
+    expect_stopped_by(
+      "line_comes_before_decision",
+      "insert into change_line values (1, 1, 2, 5, '2027-03-01', '2027-03-01')",
+    )
+    expect_stopped_by("entry_is_kept", "delete from time_entry")
+    expect_stopped_by("entry_is_only_reversed", "update time_entry set reversed_on = '2027-03-07'")
+    expect_stopped_by(
+      "booked_in_open_week",
+      "insert into time_entry values (9, 1, 3, 1, '2027-03-07', 1, 50, '2027-03-07')",
+    )
+
+    expect_stopped_by("decision_is_final", approval(1, by: 4, on: "2027-03-08"))
+    expect_stopped_by("decided_in_open_week", approval(3, by: 4, on: "2027-03-07"))
+    expect_stopped_by("client_approves", approval(3, by: 1, on: "2027-03-08"))
+    expect_stopped_by("acceptance_is_final", acceptance(login, by: 4, on: "2027-03-08"))
+    expect_stopped_by("accepted_in_open_week", acceptance(cart, by: 4, on: "2027-03-07"))
+    expect_stopped_by("client_accepts", acceptance(cart, by: 1, on: "2027-03-08"))
+
+    shop.deliver(cart)
+    expect_stopped_by("earned_budget_is_final", approval(3, by: 4, on: "2027-03-08"))
+  })
+}
+
+fn approval(id: Int, by: Int, on: Str) -> sql.Statement {
+  """
+    update change_request set status = 'approved', decided_by = {by}, decided_on = {on}::date
+    where id = {id}
+    """
+}
+
+fn acceptance(id: Int, by: Int, on: Str) -> sql.Statement {
+  """
+    update deliverable set status = 'accepted', accepted_by = {by}, accepted_on = {on}::date
+    where id = {id}
+    """
+}
