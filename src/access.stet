@@ -83,6 +83,12 @@ pub Manager is verbs.Caller<Text> {
   }
 }
 
+pub fn manage_every_project(partner: Partner, edit tx: Tx) -> List<Manager> {
+  me = account_id(http.caller_of_staff(partner))
+  projects = tx.all<Project>("select * from {all_projects(partner)} order by id")
+  projects.map(project => Manager { on: Participant { account_id: me, role: :partner, project } })
+}
+
 // The project's client. Not even a partner stands in for them.
 pub check Client { pub readonly on: Participant }
 

@@ -11,6 +11,7 @@ import server/http
 import ./access { Role }
 import ./accounts
 import ./database
+import ./portfolio
 import ./weeks
 import ./hours
 import ./changes
@@ -24,6 +25,7 @@ fn add_routes(edit router: http.Router<Text>) {
   changes.add_routes(edit router)
   hours.add_routes(edit router)
   weeks.add_routes(edit router)
+  portfolio.add_routes(edit router)
   router.health("/healthz", () => true)
 }
 
