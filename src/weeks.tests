@@ -75,7 +75,11 @@ test "a manager closes weeks that are over, and they stay closed" {
     pass_days(20)
     expect shop.close_week(15).text_at("code") == "week_not_over"
     expect shop.close_week(9).status() == 400 and shop.close_week(-6).status() == 404
-    expect shop.client.api.post("{shop.path}/weeks/2027-03-08/close", "").status() == 403
+    outsider = start_project("game").manager
+    for (person, status) in [(shop.client, 403), (shop.developer, 403), (outsider, 404)] {
+      expect person.api.post("{shop.path}/weeks/2027-03-08/close", "").status() == status
+    }
+
     expect shop.close_week(8).status() == 204 and shop.close_week(1).status() == 204
 
     shown = shop.figures()
