@@ -1,0 +1,92 @@
+#!/usr/bin/env python3
+"""Fills one project to its quotas with the largest values, and reads it back after a restart."""
+import datetime
+import json
+import os
+import secrets
+import subprocess
+import time
+import urllib.error
+import urllib.request
+
+ADMIN = secrets.token_hex(16)
+BUDGET, RATE, DELIVERABLES, CHANGES = 1_000_000_000, 100_000, 500, 40
+
+
+def call(token, method, path, body=None, status=None):
+    request = urllib.request.Request(
+        os.environ["URL"] + path,
+        data=None if body is None else json.dumps(body).encode(),
+        headers={"Authorization": f"Bearer {token}", "Content-Type": "application/json"},
+        method=method,
+    )
+    try:
+        reply = urllib.request.urlopen(request, timeout=60)
+    except urllib.error.HTTPError as refusal:
+        reply = refusal
+    text = reply.read()
+    assert reply.status == status if status else reply.status < 300, (path, reply.status, text)
+    return json.loads(text) if text else None
+
+
+def with_server(action):
+    server = subprocess.Popen([os.environ["PROGRAM"]], env={**os.environ, "ADMIN_TOKEN": ADMIN})
+    try:
+        for _ in range(300):
+            try:
+                urllib.request.urlopen(os.environ["URL"] + "/healthz", timeout=5)
+                break
+            except OSError:
+                time.sleep(0.1)
+        return action()
+    finally:
+        server.kill()
+        server.wait()
+
+
+def add_person(role):
+    account = call(ADMIN, "POST", "/accounts", {"name": role, "role": role})["id"]
+    return account, call(ADMIN, "POST", f"/accounts/{account}/token")["token"]
+
+
+def fill():
+    client_id, client = add_person("client")
+    developer_id, developer = add_person("developer")
+    details = {"name": "😀" * 100, "manager_id": 1, "client_id": client_id}
+    project = f"/projects/{call(ADMIN, 'POST', '/projects', details)['id']}"
+
+    named = {"name": "😀" * 100}
+    ids = [call(ADMIN, "POST", f"{project}/deliverables", named)["id"] for _ in range(DELIVERABLES)]
+    assert call(ADMIN, "POST", f"{project}/deliverables", named, 409)["code"] == "quota"
+
+    terms = {"budget": BUDGET, "starts_on": "2000-01-01", "due_on": "2199-12-31"}
+    proposal = {"reason": "😀" * 2000, "lines": [{"deliverable_id": id, **terms} for id in ids]}
+    for _ in range(CHANGES):
+        change = call(ADMIN, "POST", f"{project}/changes", proposal)["id"]
+        call(client, "POST", f"{project}/changes/{change}/approve")
+    assert call(ADMIN, "POST", f"{project}/changes", proposal, 409)["code"] == "quota"
+    assert len(call(client, "GET", f"{project}/changes/{change}")["lines"]) == DELIVERABLES
+
+    for id in ids[: DELIVERABLES // 2]:
+        call(ADMIN, "POST", f"{project}/deliverables/{id}/submit")
+        call(client, "POST", f"{project}/deliverables/{id}/accept")
+
+    call(ADMIN, "PUT", f"/accounts/{developer_id}/rate", {"hourly_rate": RATE})
+    call(ADMIN, "PUT", f"{project}/developers/{developer_id}")
+    entry = {"deliverable_id": ids[0], "worked_on": str(datetime.date.today()), "hours": 24}
+    call(developer, "POST", f"{project}/hours", entry)
+    return project, client
+
+
+def read_back(project, client):
+    progress = call(client, "GET", f"{project}/progress")["current"]
+    assert (progress["budget"], progress["percent_complete"]) == (BUDGET * DELIVERABLES, 50), progress
+    assert call(client, "GET", f"{project}/deliverables")["items"][0]["budget"] == BUDGET
+
+    forecast = call(ADMIN, "GET", f"{project}/figures")["current"]["forecast"]
+    assert forecast["final_cost"] == 2 * 24 * RATE, forecast
+    assert call(ADMIN, "GET", "/portfolio")["ranked"][0]["forecast_loss"] == forecast["loss"]
+
+
+filled = with_server(fill)
+with_server(lambda: read_back(*filled))
