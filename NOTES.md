@@ -14,3 +14,18 @@
 5. Partners see every project once, with the worst forecast loss first.
 6. A client never sees rates, hours or costs, or another client's project.
 7. Only a project's own client approves its budgets and accepts its work.
+
+## Other rules
+- Days are in UTC. Weeks run from Monday to Sunday, starting with the week in which the project was added.
+- A change counts from the day of its approval, and accepted work from the day of its acceptance. Neither can be backdated or undone. If a change's schedule starts in the past, its planned value catches up on the day of approval.
+- A project has one pending change at a time. A budget of zero drops a deliverable from the plan.
+- A change that names an accepted deliverable can't be proposed or approved. Further work on it is a new deliverable.
+- Only a deliverable with an approved budget can be submitted or accepted, but hours can be logged on any.
+- Hours cost the developer's rate at the time of logging, to the nearest cent. A developer with no rate can't log any.
+- Hours for a closed week, or for before the project's first, count on the day they're logged. Voiding an entry of a closed week likewise takes its cost off on the day of voiding.
+- Hours may be dated one day ahead, for time zones, and then count today.
+- Developers see their own hours and the client's view of progress, but no rates or costs. Managers see their projects' costs.
+- A project that the caller isn't on gives 404, and the wrong role on their own gives 403.
+- Finished projects stay in the ranking, with their real loss and the day of their last acceptance. Of equal losses, the older project comes first. A gain is a negative loss.
+- A forecast cost rounds up to the cent. Ratios round down, and are null if they'd divide by zero. A finish date beyond the calendar is null.
+- A project has room for 500 deliverables, and 20,000 lines in all its changes. A budget is at most 1,000,000,000, a rate at most 100,000, and dates are in the years 2000 to 2199.
