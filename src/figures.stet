@@ -64,6 +64,8 @@ pub fn Figures.of(plan: Plan, actual_cost: Money) -> Figures {
   claim result.progress.value == Progress.of(plan)
   claim result.progress.value.earned_value == plan.earned_value()
   claim result.progress.value.earned_value <= result.progress.value.budget
+
+  claim result.actual_cost == actual_cost and result.forecast == forecast.of(plan, actual_cost)
   claim (result.forecast is none) == (result.progress.value.stage == :too_early_to_judge)
 
   progress = Progress.of(plan)

@@ -21,7 +21,11 @@ pub data Plan { day: Date, items: List<Item> }
 pub fn History.as_of(self, day: Date) -> Item? {
   claim (result is none) == @revisions.all(revision => revision.approved_on > day)
   claim if result is some(item) {
-    @revisions.any(revision => revision.approved_on <= day and revision.terms == item.terms)
+    any at in 0..@revisions.size {
+      @revisions[at].terms == item.terms
+        and @revisions[at].approved_on <= day
+        and (every next in at + 1..@revisions.size { @revisions[next].approved_on > day })
+    }
   }
 
   claim if result is some(item) {
@@ -68,6 +72,7 @@ pub fn Plan.planned_value(self) -> Money {
 
 pub fn Plan.earned_value(self) -> Money {
   claim 0 <= result <= @budget()
+  claim result == @items.filter(item => item.accepted_on is not none).sum(item => item.terms.budget)
   claim if @items.all(item => item.accepted_on is none) { result == 0 }
 
   @items.sum(item => item.earned_value())
