@@ -118,13 +118,10 @@ pub proof fn plan_is_not_rewritten(earlier: [History], later: [History], day: Da
 
   if later.is_empty() { return }
   last = later.size - 1
-  prove later == later[..last] + [later[last]]
   if last < earlier.size {
-    prove earlier == earlier[..last] + [earlier[last]]
     deliverable_is_not_rewritten(earlier[last], later[last], day)
     plan_is_not_rewritten(earlier[..last], later[..last], day)
   } else {
-    prove later[last].as_of(day) is none
     plan_is_not_rewritten(earlier, later[..last], day)
   }
 }
