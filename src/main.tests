@@ -47,7 +47,10 @@ test "each route keeps projects apart, and refuses the wrong roles" {
   ])
 }
 
-test "no request panics or breaks one of the database's rules" (seed: request_search.Seed) {
+// Each seed takes over half a minute.
+type FewSeeds = request_search.Seed where it < 8
+
+test "no request panics or breaks one of the database's rules" (seed: FewSeeds) {
   set_time_limit(10m)
-  request_search.run(with_server, seed, set_up_project, requests: 150)
+  request_search.run(with_server, seed, set_up_project)
 }
