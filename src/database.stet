@@ -195,5 +195,12 @@ pub Migrations is db.Schema {
         """,
     ),
     db_rules.on_delete("entry_is_kept", "time_entry", "false"),
+    // The rules on deciding and accepting look at updates, so there must be no other way in or out.
+    db_rules.on_insert("change_starts_pending", "change_request", "new.status = 'pending'")
+      .ignorable(),
+    db_rules.on_insert("work_starts_unaccepted", "deliverable", "new.status <> 'accepted'")
+      .ignorable(),
+    db_rules.on_delete("decision_is_kept", "change_request", "old.status = 'pending'").ignorable(),
+    db_rules.on_delete("acceptance_is_kept", "deliverable", "old.status <> 'accepted'").ignorable(),
   ]
 }

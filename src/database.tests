@@ -2,18 +2,23 @@ import keys
 import sql
 import server/scenarios
 import server/test_db
+import ./samples { march }
 import ./scenes { line, pass_days, start_project, test_keys, with_server }
 
 with scenarios
 with Keys, keys.KeyChecks = test_keys()
 
-// Sends a write that no route would, and expects the named rule to stop it.
-fn expect_stopped_by(rule: Str, statement: sql.Statement) {
+// Sends a write that no route would.
+fn send(statement: sql.Statement) {
   with db.Pool = db.new_pool(), db.Db = test_db.of_scene() {
-    db.transaction(tx => tx.must_change(statement)) catch e {
-      expect "{e}".contains(rule)
-      return
-    }
+    db.transaction(tx => tx.must_change(statement))
+  }
+}
+
+fn expect_stopped_by(rule: Str, statement: sql.Statement) {
+  send(statement) catch e {
+    expect "{e}".contains(rule)
+    return
   }
 
   panic("the database allowed the write")
@@ -53,6 +58,38 @@ test "the database itself guards closed weeks, earned budgets and the client's s
 
     shop.deliver(cart)
     expect_stopped_by("earned_budget_is_final", approval(3, by: 4, on: "2027-03-08"))
+  })
+}
+
+test "a decision or an acceptance can't be inserted ready made, or deleted" {
+  with_server(() => {
+    // The client is account 4. These rows have no lines, so no foreign key keeps them.
+    shop = start_project("shop")
+    login = shop.add_deliverable("Login")
+    send("insert into change_request values (1, 1, 'Empty', 'pending', 2, '2027-03-01')")
+    send(approval(1, by: 4, on: "2027-03-01"))
+    send(acceptance(login, by: 4, on: "2027-03-01"))
+    pass_days(7)
+    expect shop.close_week(1).status() == 204
+
+    for (by, on) in [(4, march(7)), (1, march(8)), (4, march(8))] {
+      expect_stopped_by(
+        "change_starts_pending",
+        """
+          insert into change_request
+          values (9, 1, 'Forged', 'approved', 2, {on}, {by}, {on})
+          """,
+      )
+      expect_stopped_by(
+        "work_starts_unaccepted",
+        """
+          insert into deliverable values (9, 1, 'Forged', 'accepted', null, {by}, {on})
+          """,
+      )
+    }
+
+    expect_stopped_by("decision_is_kept", "delete from change_request")
+    expect_stopped_by("acceptance_is_kept", "delete from deliverable")
   })
 }
 
