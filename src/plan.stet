@@ -4,7 +4,7 @@ import time { Date }
 import ./values { Budget, Money }
 
 // A deliverable's budget and schedule. A budget of zero takes it out of the plan.
-pub data Terms { budget: Budget, starts_on: Date, due_on: Date }
+pub data Terms { budget: Budget, starts_on: Date, due_on: Date } where @starts_on <= @due_on
 
 pub data Revision { approved_on: Date, terms: Terms }
 
@@ -32,19 +32,33 @@ pub fn History.as_of(self, day: Date) -> Item? {
     (item.accepted_on is not none) == (@accepted_on is some(accepted) and accepted <= day)
   }
 
+  claim if result is some(item) { item.accepted_on is none or item.accepted_on == @accepted_on }
+
   latest = try @revisions.last_where(revision => revision.approved_on <= day)
   was_accepted = @accepted_on is some(accepted) and accepted <= day
   Item { terms: latest.terms, accepted_on: if was_accepted { @accepted_on } else { none } }
 }
 
 pub fn Plan.as_of(histories: [History], day: Date) -> Plan {
+  claim result.day == day and result.items == histories.filter_map(history => history.as_of(day))
+
   Plan { day, items: histories.filter_map(history => history.as_of(day)) }
 }
 
 // The budget is spread evenly over the days from the start to the due date, including both.
+pub spec fn planned_cents(terms: Terms, day: Date) -> Int {
+  before_start = time.epoch_day(terms.starts_on) - 1
+  days = time.epoch_day(terms.due_on) - before_start
+  days_passed = min(max(time.epoch_day(day) - before_start, 0), days)
+  terms.budget.units * days_passed / days
+}
+
 fn Terms.planned_by(self, day: Date) -> Money {
+  claim result.units == planned_cents(self, day)
   claim 0 <= result <= @budget
+  claim if day < @starts_on { result == 0 }
   claim if day.day_number() >= @due_on.day_number() { result == @budget }
+  claim if day < @due_on and @budget > 0 { result < @budget }
 
   days = time.days_between(@starts_on, @due_on) + 1
   elapsed = time.days_between(@starts_on, day) + 1
@@ -60,11 +74,27 @@ pub fn Item.earned_value(self) -> Budget {
   if @accepted_on is none { 0 } else { @terms.budget }
 }
 
-pub fn Plan.budget(self) -> Money { @items.sum(item => item.terms.budget) }
+pub fn Plan.budget(self) -> Money {
+  claim result.units == @items.sum(item => item.terms.budget.units)
 
-pub fn Plan.planned_by(self, day: Date) -> Money { @items.sum(item => item.terms.planned_by(day)) }
+  @items.sum(item => item.terms.budget)
+}
+
+pub fn Plan.planned_by(self, day: Date) -> Money {
+  claim result.units == @items.sum(item => planned_cents(item.terms, day))
+
+  @items.sum(item => item.terms.planned_by(day))
+}
+
+// Waiting never puts a project back on schedule.
+pub proof fn planned_value_never_falls(plan: Plan, earlier: Date, later: Date) {
+  require earlier <= later
+
+  claim plan.planned_by(earlier) <= plan.planned_by(later)
+}
 
 pub fn Plan.planned_value(self) -> Money {
+  claim result.units == @items.sum(item => planned_cents(item.terms, @day))
   claim 0 <= result <= @budget()
 
   @planned_by(@day)
