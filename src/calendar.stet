@@ -14,7 +14,7 @@ pub fn mondays(first: Date, last: Date) -> List<Date> {
 // Returns the day on which a cost or a correction for `day` counts. If that day's week is closed it
 // counts today, so that it's neither lost nor written into the past.
 pub fn booking_day(day: Date, first_open_week: Date, today: Date) -> Date {
-  claim if first_open_week <= day <= today { result == day }
+  claim if first_open_week <= day <= today { result == day } else { result == today }
   claim if first_open_week <= today { first_open_week <= result <= today }
 
   if first_open_week <= day <= today { day } else { today }

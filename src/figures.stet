@@ -11,6 +11,16 @@ type Ratio = Decimal(2)
 
 fn ratio(part: Money, whole: Money) -> Ratio? { Ratio.from_ratio(part.units, whole.units, :down) }
 
+// A ratio is rounded down to two places. There's none if the whole is zero, or if the ratio is too
+// large to hold, which takes far more than a project can earn.
+spec fn is_ratio(shown: Ratio?, part: Int, whole: Int) -> Bool {
+  if shown is some(found) {
+    found.units * whole <= part * 100 < (found.units + 1) * whole
+  } else {
+    whole == 0 or part * 100 > Int.max_value() * whole
+  }
+}
+
 // What everyone on a project may see, including its client. It's made from the plan alone.
 pub data Progress {
   as_of: Date,
@@ -27,6 +37,19 @@ pub data Progress {
 pub Progress is Json { writes_null = true }
 
 pub fn Progress.of(plan: Plan) -> Progress {
+  claim result.as_of == plan.day and result.budget == plan.budget()
+  claim result.planned_value == plan.planned_value() and result.earned_value == plan.earned_value()
+  claim result.stage == forecast.stage(plan) and result.due_on == plan.due_on()
+  claim result.schedule_variance.units == result.earned_value.units - result.planned_value.units
+  claim is_ratio(result.schedule_index, result.earned_value.units, result.planned_value.units)
+  claim is_ratio(result.percent_complete, result.earned_value.units * 100, result.budget.units)
+
+  // Rounding never makes a late project look on time, or an unfinished one look complete.
+  claim if result.schedule_index is some(index) { (index < 1) == (result.schedule_variance < 0) }
+  claim if result.percent_complete is some(percent) {
+    0 <= percent <= 100 and (percent == 100) == (result.stage == :finished)
+  }
+
   (budget, planned, earned) = (plan.budget(), plan.planned_value(), plan.earned_value())
   Progress {
     as_of: plan.day,
@@ -45,6 +68,8 @@ pub fn Progress.of(plan: Plan) -> Progress {
 pub data DailyCost is Row { day: Date, amount: Money }
 
 pub fn cost_by(costs: [DailyCost], day: Date) -> Money {
+  claim result.units == costs.sum(cost => if cost.day > day { 0 } else { cost.amount.units })
+
   costs.filter(cost => cost.day <= day).sum(cost => cost.amount)
 }
 
@@ -67,6 +92,14 @@ pub fn Figures.of(plan: Plan, actual_cost: Money) -> Figures {
 
   claim result.actual_cost == actual_cost and result.forecast == forecast.of(plan, actual_cost)
   claim (result.forecast is none) == (result.progress.value.stage == :too_early_to_judge)
+
+  spec earned = plan.earned_value().units
+  claim result.cost_variance.units == earned - actual_cost.units
+  claim is_ratio(result.cost_index, earned, actual_cost.units)
+
+  // The variance, the index and the forecast always agree on whether there's an overrun.
+  claim if result.cost_index is some(index) { (index < 1) == (result.cost_variance < 0) }
+  claim if result.forecast is some(found) { (found.loss > 0) == (result.cost_variance < 0) }
 
   progress = Progress.of(plan)
   Figures {

@@ -22,6 +22,10 @@ type Hours = Decimal(2)
 type HoursInDay = Hours where 0 < it <= 24
 
 fn cost_of(hours: HoursInDay, rate: HourlyRate) -> Money {
+  // It's the nearest cent, and a half rounds up.
+  claim result.units == (hours.units * rate.units + 50) / 100
+  claim never panics
+
   rate.mul(hours, :half_up) else panic("a day at the highest rate fits")
 }
 

@@ -112,7 +112,15 @@ fn Plan.funded(self) -> List<Item> { @items.filter(item => item.terms.budget > 0
 
 pub fn Plan.starts_on(self) -> Date? { @funded().map(item => item.terms.starts_on).min() }
 
-pub fn Plan.due_on(self) -> Date? { @funded().map(item => item.terms.due_on).max() }
+pub fn Plan.due_on(self) -> Date? {
+  claim (result is none) == @items.all(item => item.terms.budget == 0)
+  claim if result is some(due) {
+    @items.any(item => item.terms.budget > 0 and item.terms.due_on == due)
+      and @items.all(item => item.terms.budget == 0 or item.terms.due_on <= due)
+  }
+
+  @funded().map(item => item.terms.due_on).max()
+}
 
 // ## The past stays as it was
 
