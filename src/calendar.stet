@@ -4,6 +4,8 @@ import time { Date }
 pub fn today() -> Date { time.date(Clock.now()) }
 
 pub fn days_after(day: Date, days: Int) -> Date {
+  claim time.epoch_day(result) == time.epoch_day(day) + days
+
   day.plus_days(days) else panic("projects are far from the calendar's ends")
 }
 

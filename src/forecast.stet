@@ -2,7 +2,7 @@
 import json { Json }
 import time { Date }
 import ./calendar
-import ./plan { Plan }
+import ./plan { Plan, planned_on, planned_value_never_falls }
 import ./values { Money }
 
 const least_percent_to_judge = 15
@@ -56,6 +56,23 @@ pub fn finish_on(plan: Plan) -> Date? {
     result is none
   }
 
+  // Unfinished work ends after today, and after its due date exactly when it's behind.
+  spec is_behind = plan.earned_value() < plan.planned_value()
+  claim if stage(plan) == :under_way {
+    if result is some(finish) {
+      finish > plan.day and plan.due_on() is some(due) and (finish > due) == is_behind
+    } else {
+      is_behind
+    }
+  }
+
+  // Finished work ended with its last acceptance.
+  claim if stage(plan) == :finished {
+    result is some(finish)
+      and plan.items.any(item => item.accepted_on == finish)
+      and plan.items.all(item => if item.accepted_on is some(day) { day <= finish } else { true })
+  }
+
   match stage(plan) {
     :too_early_to_judge => none
     :under_way => plan.day.plus_days(days_left(plan))
@@ -69,20 +86,58 @@ const ticks_per_day = 1000
 // long too. The ratio of earned to planned value wouldn't do, since it stops falling once the due
 // date has passed.
 fn days_left(plan: Plan) -> Int {
+  proved require stage(plan) == :under_way
+
+  claim result >= 1
+  claim plan.due_on() is some(due)
+    and (result > time.days_between(plan.day, due)) == (plan.earned_value() < plan.planned_value())
+
   start = plan.starts_on() else panic("a project that's under way has a budget")
   due = plan.due_on() else panic("a project that's under way has a budget")
   duration = time.days_between(start, due) + 1
   elapsed = time.days_between(start, plan.day) + 1
 
+  spec today = time.epoch_day(plan.day)
+  prove if elapsed <= 0 { planned_on(plan, today) == 0 } by {
+    planned_value_never_falls(plan, today, time.epoch_day(start) - 1)
+  }
+
+  prove if elapsed >= duration { planned_on(plan, today) >= plan.budget().units } by {
+    planned_value_never_falls(plan, time.epoch_day(due), today)
+  }
+
+  prove duration >= 1
+
   // Before the start there's no pace to measure, so the plan stands.
   if elapsed <= 0 or plan.earned_value() == plan.planned_value() { return duration - elapsed }
 
   done = earned_ticks(plan, start, duration)
+  prove time.days_between(plan.day, due) == duration - elapsed
+  prove (done < elapsed * ticks_per_day) == (plan.earned_value() < plan.planned_value())
+  proof pace_decides_lateness(duration, elapsed, done)
   ((duration * ticks_per_day - done) * elapsed).ceil_div(done)
+}
+
+proof fn pace_decides_lateness(duration: Int, elapsed: Int, done: Int) {
+  require elapsed > 0, 0 < done < duration * ticks_per_day
+
+  spec left = ((duration * ticks_per_day - done) * elapsed).ceil_div(done)
+  claim left >= 1 and (left > duration - elapsed) == (done < elapsed * ticks_per_day)
 }
 
 // Returns how long the plan takes to reach the value that has been earned.
 fn earned_ticks(plan: Plan, start: Date, duration: Int) -> Int {
+  spec eve = time.epoch_day(start) - 1
+  proved require duration >= 1
+  proved require planned_on(plan, eve) == 0
+  proved require planned_on(plan, eve + duration) == plan.budget().units
+  proved require plan.earned_value() < plan.budget() <= plan.earned_value() * ticks_per_day
+
+  spec elapsed = time.epoch_day(plan.day) - eve
+  claim 0 < result < duration * ticks_per_day
+  claim if plan.earned_value() < plan.planned_value() { result < elapsed * ticks_per_day }
+  claim if plan.earned_value() > plan.planned_value() { result >= elapsed * ticks_per_day }
+
   earned = plan.earned_value()
 
   // If the plan pauses at just this value, a project that's behind is measured from the pause's
@@ -92,14 +147,28 @@ fn earned_ticks(plan: Plan, start: Date, duration: Int) -> Int {
   // The plan is short of the target after `low` days, and has reached it after `high`.
   var low = 0, high = duration
   while high - low > 1 {
+    invariant 0 <= low < high <= duration
+    invariant planned_on(plan, eve + low) < target.units <= planned_on(plan, eve + high)
+
     middle = (low + high) / 2
     if planned_after(plan, start, middle) < target { low = middle } else { high = middle }
   }
 
+  prove if earned < plan.planned_value() { low < elapsed } by {
+    if elapsed <= low { planned_value_never_falls(plan, eve + elapsed, eve + low) }
+  }
+
+  prove if earned > plan.planned_value() { low >= elapsed } by {
+    if elapsed >= high { planned_value_never_falls(plan, eve + high, eve + elapsed) }
+  }
+
+  proof planned_value_never_falls(plan, eve + high, eve + duration)
   (before, after) = (planned_after(plan, start, low), planned_after(plan, start, high))
   low * ticks_per_day + (earned - before).units * ticks_per_day / (after - before).units
 }
 
 fn planned_after(plan: Plan, start: Date, days: Int) -> Money {
+  claim result.units == planned_on(plan, time.epoch_day(start) - 1 + days)
+
   plan.planned_by(calendar.days_after(start, days - 1))
 }

@@ -46,15 +46,15 @@ pub fn Plan.as_of(histories: [History], day: Date) -> Plan {
 }
 
 // The budget is spread evenly over the days from the start to the due date, including both.
-pub spec fn planned_cents(terms: Terms, day: Date) -> Int {
+spec fn planned_cents(terms: Terms, epoch_day: Int) -> Int {
   before_start = time.epoch_day(terms.starts_on) - 1
   days = time.epoch_day(terms.due_on) - before_start
-  days_passed = min(max(time.epoch_day(day) - before_start, 0), days)
+  days_passed = min(max(epoch_day - before_start, 0), days)
   terms.budget.units * days_passed / days
 }
 
 fn Terms.planned_by(self, day: Date) -> Money {
-  claim result.units == planned_cents(self, day)
+  claim result.units == planned_cents(self, time.epoch_day(day))
   claim 0 <= result <= @budget
   claim if day < @starts_on { result == 0 }
   claim if day.day_number() >= @due_on.day_number() { result == @budget }
@@ -80,21 +80,25 @@ pub fn Plan.budget(self) -> Money {
   @items.sum(item => item.terms.budget)
 }
 
+pub spec fn planned_on(plan: Plan, epoch_day: Int) -> Int {
+  plan.items.sum(item => planned_cents(item.terms, epoch_day))
+}
+
 pub fn Plan.planned_by(self, day: Date) -> Money {
-  claim result.units == @items.sum(item => planned_cents(item.terms, day))
+  claim result.units == planned_on(self, time.epoch_day(day))
 
   @items.sum(item => item.terms.planned_by(day))
 }
 
 // Waiting never puts a project back on schedule.
-pub proof fn planned_value_never_falls(plan: Plan, earlier: Date, later: Date) {
+pub proof fn planned_value_never_falls(plan: Plan, earlier: Int, later: Int) {
   require earlier <= later
 
-  claim plan.planned_by(earlier) <= plan.planned_by(later)
+  claim planned_on(plan, earlier) <= planned_on(plan, later)
 }
 
 pub fn Plan.planned_value(self) -> Money {
-  claim result.units == @items.sum(item => planned_cents(item.terms, @day))
+  claim result.units == planned_on(self, time.epoch_day(@day))
   claim 0 <= result <= @budget()
 
   @planned_by(@day)
@@ -110,7 +114,17 @@ pub fn Plan.earned_value(self) -> Money {
 
 fn Plan.funded(self) -> List<Item> { @items.filter(item => item.terms.budget > 0) }
 
-pub fn Plan.starts_on(self) -> Date? { @funded().map(item => item.terms.starts_on).min() }
+pub fn Plan.starts_on(self) -> Date? {
+  claim (result is none) == @items.all(item => item.terms.budget == 0)
+  claim if result is some(start) {
+    @items.any(item => item.terms.budget > 0 and item.terms.starts_on == start)
+      and @items.all(item => item.terms.budget == 0 or item.terms.starts_on >= start)
+  }
+
+  claim if result is some(start) { planned_on(self, time.epoch_day(start) - 1) == 0 }
+
+  @funded().map(item => item.terms.starts_on).min()
+}
 
 pub fn Plan.due_on(self) -> Date? {
   claim (result is none) == @items.all(item => item.terms.budget == 0)
@@ -118,6 +132,8 @@ pub fn Plan.due_on(self) -> Date? {
     @items.any(item => item.terms.budget > 0 and item.terms.due_on == due)
       and @items.all(item => item.terms.budget == 0 or item.terms.due_on <= due)
   }
+
+  claim if result is some(due) { planned_on(self, time.epoch_day(due)) == @budget().units }
 
   @funded().map(item => item.terms.due_on).max()
 }
