@@ -1,6 +1,9 @@
 // Who is calling, and which rows they may reach. A statement takes each table from one of these
 // functions, so a handler can't forget the condition.
 
+// So each `where` on a caller's role has to be proved, and isn't left to be checked at run time.
+must only panic explicitly
+
 import error
 import json { Json }
 import keys
@@ -49,6 +52,12 @@ fn account_id(user: SignedIn<Text>) -> Int {
   user.id.to_int() else panic("sign_in gives each caller their account's number")
 }
 
+fn role_of(user: SignedIn<Text>) -> Role {
+  claim Int(result) == user.role
+
+  Role.all.get(user.role) else panic("sign_in gives each caller their role's number")
+}
+
 // Anyone who may see the project in the path. To everyone else it doesn't exist.
 pub check Participant { pub readonly account_id: Int, role: Role, pub readonly project: Project }
 
@@ -60,8 +69,10 @@ fn find_participant(
   edit tx: Tx,
   roles: [Role],
 ) -> Participant {
+  claim if succeeds { Int(result.role) == user.role and roles.has(result.role) }
+
   project = error.found(tx.find<Project>(projects_of(user), given.project))
-  role = Role.all[user.role]
+  role = role_of(user)
   if not roles.has(role) { fail error.forbidden() }
   Participant { account_id: account_id(user), role, project }
 }
@@ -74,7 +85,7 @@ pub Participant is verbs.Caller<Text> {
 }
 
 // The project's manager, or a partner.
-pub check Manager { pub readonly on: Participant }
+pub check Manager { pub readonly on: Participant } where @on.role is :manager | :partner
 
 pub Manager is verbs.Caller<Text> {
   checks = ["on the project", "manager or partner"]
@@ -90,7 +101,7 @@ pub fn manage_every_project(partner: Partner, edit tx: Tx) -> List<Manager> {
 }
 
 // The project's client. Not even a partner stands in for them.
-pub check Client { pub readonly on: Participant }
+pub check Client { pub readonly on: Participant } where @on.role is :client
 
 pub Client is verbs.Caller<Text> {
   checks = ["on the project", "client"]
@@ -99,7 +110,7 @@ pub Client is verbs.Caller<Text> {
   }
 }
 
-pub check Developer { pub readonly on: Participant }
+pub check Developer { pub readonly on: Participant } where @on.role is :developer
 
 pub Developer is verbs.Caller<Text> {
   checks = ["on the project", "developer"]
@@ -109,7 +120,7 @@ pub Developer is verbs.Caller<Text> {
 }
 
 // Anyone on the project but its client.
-pub check Employee { pub readonly on: Participant }
+pub check Employee { pub readonly on: Participant } where @on.role is not :client
 
 pub Employee is verbs.Caller<Text> {
   checks = ["on the project", "not a client"]
@@ -177,7 +188,7 @@ pub fn all_projects(_: Partner) -> sql.Writable<Projects, sql.Everyone> { Projec
 pub fn projects_of(user: SignedIn<Text>) -> sql.Rows<Projects> {
   me = account_id(user)
   Projects.rows()
-    .where(match Role.all[user.role] {
+    .where(match role_of(user) {
       :client => "client_id = {me}"
       :developer => "id in (select project_id from {Assignments.rows()} where developer_id = {me})"
       :manager => "manager_id = {me}"
@@ -248,7 +259,7 @@ pub fn lines_to_propose(manager: Manager) -> sql.Writable<ChangeLines, sql.Every
 }
 
 // ## Time entries
-// These hold costs, so no public function here takes a caller who could be a client.
+// These hold costs. Reach them only through `entries_of`, which can't be called for a client.
 
 pub type TimeEntries {}
 TimeEntries is tables.Shared { name = "time_entry" }
@@ -265,6 +276,8 @@ pub fn all_entries(manager: Manager) -> sql.Rows<TimeEntries> { entries_of(manag
 
 // A developer reaches only their own.
 fn entries_of(participant: Participant) -> sql.Writable<TimeEntries, sql.Everyone> {
+  proved require participant.role is not :client
+
   rows = TimeEntries.rows().restrict_to("project_id = {participant.project.id}")
   if participant.role is :manager | :partner { return rows }
   rows.restrict_to("developer_id = {participant.account_id}")
