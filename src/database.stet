@@ -202,5 +202,15 @@ pub Migrations is db.Schema {
       .ignorable(),
     db_rules.on_delete("decision_is_kept", "change_request", "old.status = 'pending'").ignorable(),
     db_rules.on_delete("acceptance_is_kept", "deliverable", "old.status <> 'accepted'").ignorable(),
+    // The latest terms are found by id, so a new approval has to come after all the others.
+    db_rules.on_update(
+      "approved_in_order",
+      "change_request",
+      """
+        new.status <> 'approved' or not exists (
+          select 1 from change_request later
+          where later.project_id = new.project_id and later.id > new.id and later.status = 'approved')
+        """,
+    ).ignorable(),
   ]
 }

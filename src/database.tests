@@ -93,6 +93,19 @@ test "a decision or an acceptance can't be inserted ready made, or deleted" {
   })
 }
 
+test "a change can't be approved after one with a higher id, unless that's another project's" {
+  with_server(() => {
+    // Change 1 is the game's, and 2 is the shop's. The shop's client is account 4.
+    (shop, game) = (start_project("shop"), start_project("game"))
+    waiting = game.propose([line(game.add_deliverable("Level"), 100, 1, 5)]).int_at("id")
+    _ = shop.plan(250, 1, 5)
+    expect game.approve(waiting).status() == 204
+
+    send("insert into change_request values (0, 1, 'Late', 'pending', 2, '2027-03-01')")
+    expect_stopped_by("approved_in_order", approval(0, by: 4, on: "2027-03-01"))
+  })
+}
+
 fn approval(id: Int, by: Int, on: Str) -> sql.Statement {
   """
     update change_request set status = 'approved', decided_by = {by}, decided_on = {on}::date
