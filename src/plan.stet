@@ -1,12 +1,13 @@
 // What a project's plan said on a given day, and how much of it was planned and earned by then.
 // Nothing here knows about hours or costs.
+import sql { Row }
 import time { Date }
 import ./values { Budget, Money }
 
 // A deliverable's budget and schedule. A budget of zero takes it out of the plan.
-pub data Terms { budget: Budget, starts_on: Date, due_on: Date } where @starts_on <= @due_on
+pub data Terms is Row { budget: Budget, starts_on: Date, due_on: Date } where @starts_on <= @due_on
 
-pub data Revision { approved_on: Date, terms: Terms }
+pub data Revision is Row { approved_on: Date, terms: Terms }
 
 // All that the client has agreed to about one deliverable. The revisions are in order of approval.
 pub data History { revisions: List<Revision>, accepted_on: Date? }
@@ -140,14 +141,17 @@ pub fn Plan.due_on(self) -> Date? {
 
 // ## The past stays as it was
 
+pub spec fn only_accepts_after(earlier: Date?, later: Date?, day: Date) -> Bool {
+  later == earlier or (earlier is none and later is some(accepted) and accepted > day)
+}
+
 // Whether `later` is `earlier` plus approvals and an acceptance that are dated after `day`.
 pub spec fn only_adds_after(earlier: History, later: History, day: Date) -> Bool {
   kept = earlier.revisions.size
   kept <= later.revisions.size
     and later.revisions[..kept] == earlier.revisions
     and (every at in kept..later.revisions.size { later.revisions[at].approved_on > day })
-    and (later.accepted_on == earlier.accepted_on
-      or (earlier.accepted_on is none and later.accepted_on is some(accepted) and accepted > day))
+    and only_accepts_after(earlier.accepted_on, later.accepted_on, day)
 }
 
 proof fn deliverable_is_not_rewritten(earlier: History, later: History, day: Date) {

@@ -1,0 +1,140 @@
+// Turns the approved lines of a project's changes into a history for each deliverable.
+import sql { Row }
+import time { Date }
+import ./plan { History, Revision, grew_after, only_accepts_after, only_adds_after }
+
+// One line of an approved change, with the day on which its deliverable was accepted.
+pub data Approval is Row { deliverable_id: Int, revision: Revision, accepted_on: Date? }
+
+// Each deliverable that's named, in order of its first approval.
+spec fn named_in(approvals: [Approval]) -> [Int] {
+  decreases approvals.size
+  claim every id: Int {
+    result.has(id) == approvals.any(each => each.deliverable_id == id)
+  }
+
+  claim every at in 0..result.size { not result[..at].has(result[at]) }
+
+  if approvals.is_empty() { return [] }
+  last = approvals.size - 1
+  (before, id) = (named_in(approvals[..last]), approvals[last].deliverable_id)
+  if before.has(id) { before } else { before + [id] }
+}
+
+spec fn revisions_of(approvals: [Approval], id: Int) -> [Revision] {
+  decreases approvals.size
+  claim result.is_empty() == not named_in(approvals).has(id)
+
+  if approvals.is_empty() { return [] }
+  last = approvals.size - 1
+  before = revisions_of(approvals[..last], id)
+  if approvals[last].deliverable_id == id { before + [approvals[last].revision] } else { before }
+}
+
+spec fn acceptance_of(approvals: [Approval], id: Int) -> Date? {
+  decreases approvals.size
+
+  if approvals.is_empty() { return none }
+  last = approvals.size - 1
+  if named_in(approvals[..last]).has(id) { return acceptance_of(approvals[..last], id) }
+  if approvals[last].deliverable_id == id { approvals[last].accepted_on } else { none }
+}
+
+// Each deliverable has one history, which has all of its own revisions in order, and no others.
+pub spec fn are_histories_of(histories: [History], approvals: [Approval]) -> Bool {
+  ids = named_in(approvals)
+  histories.size == ids.size
+    and (every at in 0..ids.size {
+      histories[at].revisions == revisions_of(approvals, ids[at])
+        and histories[at].accepted_on == acceptance_of(approvals, ids[at])
+    })
+}
+
+pub fn histories_of(approvals: [Approval]) -> List<History> {
+  claim are_histories_of(result, approvals)
+
+  var found = Map<Int, History>()
+  for at, approval in approvals {
+    invariant found.keys() == named_in(approvals[..at])
+    invariant are_histories_of(found.values(), approvals[..at])
+
+    edit history = found.get_or_insert(approval.deliverable_id, History {
+      revisions: [],
+      accepted_on: approval.accepted_on,
+    })
+
+    history.revisions.push(approval.revision)
+  }
+
+  found.values()
+}
+
+// ## The past stays as it was
+
+// Whether `later` has the rows of `earlier`, then more that were approved after `day`. An old row
+// may also have gained an acceptance after `day`. This is all that database.stet lets happen to the
+// rows once `day` is in a closed week.
+pub spec fn rows_grew_after(earlier: [Approval], later: [Approval], day: Date) -> Bool {
+  earlier.size <= later.size
+    and (every at in 0..earlier.size {
+      later[at].deliverable_id == earlier[at].deliverable_id
+        and later[at].revision == earlier[at].revision
+        and only_accepts_after(earlier[at].accepted_on, later[at].accepted_on, day)
+    })
+    and (every at in earlier.size..later.size { later[at].revision.approved_on > day })
+}
+
+proof fn deliverables_keep_their_order(earlier: [Approval], later: [Approval], day: Date) {
+  require rows_grew_after(earlier, later, day)
+  decreases later.size
+
+  spec (before, after) = (named_in(earlier), named_in(later))
+  claim before.size <= after.size and after[..before.size] == before
+  claim if earlier.size == later.size { after == before }
+
+  if later.is_empty() { return }
+  last = later.size - 1
+  deliverables_keep_their_order(earlier[..min(earlier.size, last)], later[..last], day)
+}
+
+proof fn history_grows(earlier: [Approval], later: [Approval], day: Date, id: Int) {
+  require rows_grew_after(earlier, later, day)
+  decreases later.size
+
+  spec (before, after) = (revisions_of(earlier, id), revisions_of(later, id))
+  claim before.size <= after.size and after[..before.size] == before
+  claim if earlier.size == later.size { after == before }
+  claim every at in before.size..after.size { after[at].approved_on > day }
+  claim if named_in(earlier).has(id) {
+    only_accepts_after(acceptance_of(earlier, id), acceptance_of(later, id), day)
+  }
+
+  if later.is_empty() { return }
+  last = later.size - 1
+  history_grows(earlier[..min(earlier.size, last)], later[..last], day, id)
+}
+
+pub proof fn histories_grow(
+  earlier: [Approval],
+  later: [Approval],
+  before: [History],
+  after: [History],
+  day: Date,
+) {
+  require rows_grew_after(earlier, later, day)
+  require are_histories_of(before, earlier) and are_histories_of(after, later)
+
+  claim grew_after(before, after, day)
+
+  deliverables_keep_their_order(earlier, later, day)
+  spec ids = named_in(later)
+  prove every at in 0..before.size { only_adds_after(before[at], after[at], day) } by {
+    history_grows(earlier, later, day, ids[at])
+  }
+
+  prove every at in before.size..after.size {
+    after[at].revisions.all(revision => revision.approved_on > day)
+  } by {
+    history_grows(earlier, later, day, ids[at])
+  }
+}
