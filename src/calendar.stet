@@ -9,8 +9,10 @@ pub fn days_after(day: Date, days: Int) -> Date {
   day.plus_days(days) else panic("projects are far from the calendar's ends")
 }
 
+// Counts from `first`, which is a Monday.
 pub fn mondays(first: Date, last: Date) -> List<Date> {
-  first.through(last).filter(day => day.weekday() == 1)
+  count = max(time.days_between(first, last) + 7, 0) / 7
+  List.filled_by(count, at => days_after(first, 7 * at))
 }
 
 // Returns the day on which a cost or a correction for `day` counts. If that day's week is closed it

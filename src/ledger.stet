@@ -3,18 +3,17 @@ import server/db { Tx }
 import ./access { Manager, Participant }
 import ./approvals { Approval }
 import ./figures { DailyCost }
-import ./plan { History }
 
-pub fn histories(participant: Participant, edit tx: Tx) -> List<History> {
+pub fn approvals(participant: Participant, edit tx: Tx) -> List<Approval> {
   // The database keeps the ids of approved changes in order of approval.
-  approvals.histories_of(tx.all<Approval>("""
+  tx.all<Approval>("""
     select deliverable_id, budget, starts_on, due_on, decided_on as approved_on, accepted_on
     from {access.lines(participant)}
     join {access.changes(participant)} on change_request.id = change_line.change_id
     join {access.deliverables(participant)} on deliverable.id = change_line.deliverable_id
     where change_request.status = 'approved'
     order by change_id, deliverable_id
-    """))
+    """)
 }
 
 pub fn costs(manager: Manager, edit tx: Tx) -> List<DailyCost> {

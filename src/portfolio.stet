@@ -3,6 +3,7 @@ import server/db { Tx }
 import server/http
 import server/verbs { Verbs }
 import ./access { Partner }
+import ./approvals
 import ./calendar
 import ./figures { Figures }
 import ./ledger
@@ -16,7 +17,7 @@ fn show_portfolio(partner: Partner, edit tx: Tx) -> Ranking {
   today = calendar.today()
   var standings = List<Standing>()
   for manager in access.manage_every_project(partner, edit tx) {
-    plan = Plan.as_of(ledger.histories(manager.on, edit tx), today)
+    plan = Plan.as_of(approvals.histories_of(ledger.approvals(manager.on, edit tx)), today)
     cost = figures.cost_by(ledger.costs(manager, edit tx), today)
     project = manager.on.project
     standings.push(Standing {

@@ -1,6 +1,5 @@
 // A project's reports, for today and week by week, and the closing of its weeks.
 import error
-import json { Json }
 import time { Date }
 import server/db { Tx }
 import server/http
@@ -9,7 +8,7 @@ import ./access { Manager, Participant, Project }
 import ./calendar
 import ./figures { Figures, Progress }
 import ./ledger
-import ./plan { Plan }
+import ./reports { Report, Timeline }
 
 pub fn add_routes(edit router: http.Router<Text>) {
   router.query("GET /projects/:project/progress", show_progress)
@@ -17,35 +16,21 @@ pub fn add_routes(edit router: http.Router<Text>) {
   router.change("POST /projects/:project/weeks/:week/close", close_week)
 }
 
-data Week<T> { week: Date, is_closed: Bool, totals: T }
-Week<T: Json> is Json
-
-data Report<T> { current: T, weeks: List<Week<T>> }
-Report<T: Json> is Json
-
-fn report<T: Owned>(project: Project, totals_on: fn(Date) -> T) -> Report<T> {
-  today = calendar.today()
-  weeks = calendar.mondays(project.first_week, today).map(week => Week {
-    week,
-    is_closed: week < project.first_open_week,
-    totals: totals_on(min(calendar.days_after(week, 6), today)),
-  })
-
-  Report { current: totals_on(today), weeks }
+fn timeline(project: Project) -> Timeline {
+  Timeline {
+    first_week: project.first_week,
+    first_open_week: project.first_open_week,
+    today: calendar.today(),
+  }
 }
 
 fn show_progress(participant: Participant, edit tx: Tx) -> Report<Progress> {
-  histories = ledger.histories(participant, edit tx)
-  report(participant.project, day => Progress.of(Plan.as_of(histories, day)))
+  reports.of_progress(timeline(participant.project), ledger.approvals(participant, edit tx))
 }
 
 fn show_figures(manager: Manager, edit tx: Tx) -> Report<Figures> {
-  histories = ledger.histories(manager.on, edit tx)
-  costs = ledger.costs(manager, edit tx)
-  report(
-    manager.on.project,
-    day => Figures.of(Plan.as_of(histories, day), figures.cost_by(costs, day)),
-  )
+  approvals = ledger.approvals(manager.on, edit tx)
+  reports.of_figures(timeline(manager.on.project), approvals, ledger.costs(manager, edit tx))
 }
 
 // This also closes any earlier weeks that are still open.

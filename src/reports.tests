@@ -1,0 +1,18 @@
+import ./plan { Revision }
+import ./samples { march, terms }
+
+// The first two weeks are closed.
+fn closed_weeks(today: Int) -> List<Week<Figures>> {
+  timeline = Timeline { first_week: march(1), first_open_week: march(15), today: march(today) }
+  revision = Revision { approved_on: march(1), terms: terms(1400, starts: 1, due: 14) }
+  rows = [Approval { deliverable_id: 1, revision, accepted_on: march(13) }]
+  costs = [DailyCost { day: march(14), amount: 500 }]
+  of_figures(timeline, rows, costs).weeks.filter(week => week.is_closed)
+}
+
+test "a closed week is shown as of its Sunday, even by a server whose clock is behind" {
+  closed = closed_weeks(today: 15)
+  expect closed.map(week => week.totals.progress.value.planned_value) == [700, 1400]
+  expect closed.map(week => week.totals.actual_cost) == [0, 500]
+  for today in [-3, 3, 12, 14, 400] { expect closed_weeks(today) == closed }
+}
