@@ -71,21 +71,23 @@ pub fn histories_of(approvals: [Approval]) -> List<History> {
 
 // ## The past stays as it was
 
-// Whether `later` has the rows of `earlier`, then more that were approved after `day`. An old row
-// may also have gained an acceptance after `day`. This is all that database.stet lets happen to the
-// rows once `day` is in a closed week.
-pub spec fn rows_grew_after(earlier: [Approval], later: [Approval], day: Date) -> Bool {
+// Whether `later` has the rows of `earlier`, then more that were approved on or after `open`. An
+// old row may also have gained an acceptance on or after `open`.
+pub spec fn rows_grew_from(earlier: [Approval], later: [Approval], open: Date) -> Bool {
   earlier.size <= later.size
     and (every at in 0..earlier.size {
       later[at].deliverable_id == earlier[at].deliverable_id
         and later[at].revision == earlier[at].revision
-        and only_accepts_after(earlier[at].accepted_on, later[at].accepted_on, day)
+        and (later[at].accepted_on == earlier[at].accepted_on
+          or (earlier[at].accepted_on is none
+            and later[at].accepted_on is some(accepted)
+            and accepted >= open))
     })
-    and (every at in earlier.size..later.size { later[at].revision.approved_on > day })
+    and (every at in earlier.size..later.size { later[at].revision.approved_on >= open })
 }
 
-proof fn deliverables_keep_their_order(earlier: [Approval], later: [Approval], day: Date) {
-  require rows_grew_after(earlier, later, day)
+proof fn deliverables_keep_their_order(earlier: [Approval], later: [Approval], open: Date) {
+  require rows_grew_from(earlier, later, open)
   decreases later.size
 
   spec (before, after) = (named_in(earlier), named_in(later))
@@ -94,11 +96,11 @@ proof fn deliverables_keep_their_order(earlier: [Approval], later: [Approval], d
 
   if later.is_empty() { return }
   last = later.size - 1
-  deliverables_keep_their_order(earlier[..min(earlier.size, last)], later[..last], day)
+  deliverables_keep_their_order(earlier[..min(earlier.size, last)], later[..last], open)
 }
 
-proof fn history_grows(earlier: [Approval], later: [Approval], day: Date, id: Int) {
-  require rows_grew_after(earlier, later, day)
+proof fn history_grows(earlier: [Approval], later: [Approval], open: Date, day: Date, id: Int) {
+  require rows_grew_from(earlier, later, open) and day < open
   decreases later.size
 
   spec (before, after) = (revisions_of(earlier, id), revisions_of(later, id))
@@ -111,7 +113,7 @@ proof fn history_grows(earlier: [Approval], later: [Approval], day: Date, id: In
 
   if later.is_empty() { return }
   last = later.size - 1
-  history_grows(earlier[..min(earlier.size, last)], later[..last], day, id)
+  history_grows(earlier[..min(earlier.size, last)], later[..last], open, day, id)
 }
 
 pub proof fn histories_grow(
@@ -119,22 +121,23 @@ pub proof fn histories_grow(
   later: [Approval],
   before: [History],
   after: [History],
+  open: Date,
   day: Date,
 ) {
-  require rows_grew_after(earlier, later, day)
+  require rows_grew_from(earlier, later, open) and day < open
   require are_histories_of(before, earlier) and are_histories_of(after, later)
 
   claim grew_after(before, after, day)
 
-  deliverables_keep_their_order(earlier, later, day)
+  deliverables_keep_their_order(earlier, later, open)
   spec ids = named_in(later)
   prove every at in 0..before.size { only_adds_after(before[at], after[at], day) } by {
-    history_grows(earlier, later, day, ids[at])
+    history_grows(earlier, later, open, day, ids[at])
   }
 
   prove every at in before.size..after.size {
     after[at].revisions.all(revision => revision.approved_on > day)
   } by {
-    history_grows(earlier, later, day, ids[at])
+    history_grows(earlier, later, open, day, ids[at])
   }
 }

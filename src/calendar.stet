@@ -11,6 +11,10 @@ pub fn days_after(day: Date, days: Int) -> Date {
 
 // Counts from `first`, which is a Monday.
 pub fn mondays(first: Date, last: Date) -> List<Date> {
+  claim every at, week in result { time.epoch_day(week) == time.epoch_day(first) + 7 * at }
+  claim every week in result { time.epoch_day(week) <= time.epoch_day(last) }
+  claim time.epoch_day(first) + 7 * result.size > time.epoch_day(last)
+
   count = max(time.days_between(first, last) + 7, 0) / 7
   List.filled_by(count, at => days_after(first, 7 * at))
 }

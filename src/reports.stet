@@ -4,7 +4,7 @@ import time { Date }
 import ./approvals { Approval }
 import ./calendar
 import ./figures { DailyCost, Figures, Progress }
-import ./plan { Plan }
+import ./plan { History, Plan }
 
 // A week is named by its Monday. Those before `first_open_week` are closed.
 pub data Timeline { first_week: Date, first_open_week: Date, today: Date }
@@ -15,7 +15,41 @@ pub Week<T: Json> is Json
 pub data Report<T> { current: T, weeks: List<Week<T>> }
 pub Report<T: Json> is Json
 
+spec fn sunday_of(timeline: Timeline, at: Int) -> Int {
+  time.epoch_day(timeline.first_week) + 7 * at + 6
+}
+
+spec fn has_closed(timeline: Timeline, at: Int) -> Bool {
+  sunday_of(timeline, at) < time.epoch_day(timeline.first_open_week)
+}
+
+spec fn current_day(timeline: Timeline) -> Int {
+  max(time.epoch_day(timeline.today), time.epoch_day(timeline.first_open_week) - 1)
+}
+
+// The day that a week's totals are as of.
+spec fn last_day_of(timeline: Timeline, at: Int) -> Date {
+  time.date_of_epoch_day(min(sunday_of(timeline, at), current_day(timeline)))
+}
+
+// Every week that has begun is listed, in order.
+spec fn lists_weeks<T: Any>(weeks: [Week<T>], timeline: Timeline) -> Bool {
+  sunday_of(timeline, weeks.size - 1) >= current_day(timeline)
+    and (every at, week in weeks {
+      time.epoch_day(week.week) + 6 == sunday_of(timeline, at)
+        and time.epoch_day(week.week) <= current_day(timeline)
+        and week.is_closed == has_closed(timeline, at)
+    })
+}
+
 fn report<T: Owned>(timeline: Timeline, totals_on: fn(Date) -> T) -> Report<T> {
+  claim lists_weeks(result.weeks, timeline)
+  claim every at, week in result.weeks {
+    identical(week.totals, totals_on(last_day_of(timeline, at)))
+  }
+
+  claim identical(result.current, totals_on(time.date_of_epoch_day(current_day(timeline))))
+
   // A closed week is over, even if this server's clock is behind that of the one that closed it.
   today = max(timeline.today, calendar.days_after(timeline.first_open_week, -1))
   weeks = calendar.mondays(timeline.first_week, today).map(week => {
@@ -31,11 +65,103 @@ fn report<T: Owned>(timeline: Timeline, totals_on: fn(Date) -> T) -> Report<T> {
 }
 
 pub fn of_progress(timeline: Timeline, rows: [Approval]) -> Report<Progress> {
+  claim lists_weeks(result.weeks, timeline)
+  claim every at, week in result.weeks {
+    week.totals == Progress.of(Plan.as_of(approvals.histories_of(rows), last_day_of(timeline, at)))
+  }
+
   histories = approvals.histories_of(rows)
   report(timeline, day => Progress.of(Plan.as_of(histories, day)))
 }
 
 pub fn of_figures(timeline: Timeline, rows: [Approval], costs: [DailyCost]) -> Report<Figures> {
+  claim lists_weeks(result.weeks, timeline)
+  claim every at, week in result.weeks {
+    week.totals == Figures.of(
+      Plan.as_of(approvals.histories_of(rows), last_day_of(timeline, at)),
+      figures.cost_by(costs, last_day_of(timeline, at)),
+    )
+  }
+
   histories = approvals.histories_of(rows)
   report(timeline, day => Figures.of(Plan.as_of(histories, day), figures.cost_by(costs, day)))
+}
+
+// ## Closed weeks never change
+
+// What a request loads about a project.
+pub data Loaded { timeline: Timeline, rows: List<Approval>, costs: List<DailyCost> }
+
+// What the rules in database.stet promise about two loads of a project, one after the other. No
+// week reopens, and nothing new is dated in a week that was closed. The clocks may say anything.
+pub spec fn follows(earlier: Loaded, later: Loaded) -> Bool {
+  open = earlier.timeline.first_open_week
+  later.timeline.first_week == earlier.timeline.first_week
+    and later.timeline.first_open_week >= open
+    and approvals.rows_grew_from(earlier.rows, later.rows, open)
+    and later.costs.filter(cost => cost.day < open) == earlier.costs.filter(cost => cost.day < open)
+}
+
+proof fn only_closed_costs_count(costs: [DailyCost], open: Date, day: Date) {
+  require day < open
+  decreases costs.size
+
+  claim costs.filter(cost => cost.day <= day)
+    == costs.filter(cost => cost.day < open).filter(cost => cost.day <= day)
+
+  if not costs.is_empty() { only_closed_costs_count(costs[..costs.size - 1], open, day) }
+}
+
+proof fn closed_day_never_changes(
+  earlier: Loaded,
+  later: Loaded,
+  before: List<History>,
+  after: List<History>,
+  day: Date,
+) {
+  require follows(earlier, later) and day < earlier.timeline.first_open_week
+  require approvals.are_histories_of(before, earlier.rows)
+  require approvals.are_histories_of(after, later.rows)
+
+  claim Plan.as_of(after, day) == Plan.as_of(before, day)
+  claim Figures.of(Plan.as_of(after, day), figures.cost_by(later.costs, day))
+    == Figures.of(Plan.as_of(before, day), figures.cost_by(earlier.costs, day))
+
+  open = earlier.timeline.first_open_week
+  approvals.histories_grow(earlier.rows, later.rows, before, after, open, day)
+  plan.plan_is_not_rewritten(before, after, day)
+  only_closed_costs_count(earlier.costs, open, day)
+  only_closed_costs_count(later.costs, open, day)
+  figures.figures_are_not_rewritten(before, after, earlier.costs, later.costs, day)
+}
+
+// A week that one report shows as closed is in the same place in every later report, with the same
+// figures.
+pub proof fn closed_weeks_never_change(earlier: Loaded, later: Loaded, at: Size) {
+  require follows(earlier, later)
+
+  claim if of_progress(earlier.timeline, earlier.rows) returns before
+      and of_progress(later.timeline, later.rows) returns after {
+    if at < before.weeks.size and before.weeks[at].is_closed {
+      at < after.weeks.size and after.weeks[at] == before.weeks[at]
+    }
+  }
+
+  claim if of_figures(earlier.timeline, earlier.rows, earlier.costs) returns before
+      and of_figures(later.timeline, later.rows, later.costs) returns after {
+    if at < before.weeks.size and before.weeks[at].is_closed {
+      at < after.weeks.size and after.weeks[at] == before.weeks[at]
+    }
+  }
+
+  if not has_closed(earlier.timeline, at) { return }
+  day = last_day_of(earlier.timeline, at)
+  prove day == last_day_of(later.timeline, at) and day < earlier.timeline.first_open_week
+  closed_day_never_changes(
+    earlier,
+    later,
+    approvals.histories_of(earlier.rows),
+    approvals.histories_of(later.rows),
+    day,
+  )
 }
