@@ -1,0 +1,216 @@
+// Plays generated steps on the server and on a model of NOTES.md, and compares their reports after
+// each one. The model keeps no dated facts. It writes down each week's totals as that week ends.
+import keys
+import server/scenarios { Reply, move_clock }
+import ./scenes { Job, give_rate, line, partner, start_project, test_keys, with_server }
+
+with scenarios
+with Keys, keys.KeyChecks = test_keys()
+
+type Work = Int where 0 <= it < 3
+type Small = Int where 0 <= it <= 9
+
+// The dates are counted from today.
+data Wish { work: Work, hundreds: Small, starts_in: Small, days: Small }
+
+type Step =
+  | pass_days(Small)
+  | propose(Wish)
+  | approve
+  | reject
+  | agree(Wish)
+  | deliver(Work)
+  | log(Small)
+  | void(Small)
+  | set_rate(Small)
+  | close_week(Small)
+
+// Amounts are in cents, and days are numbered as for `march`.
+data Terms { budget: Int = 0, starts: Int = 1, due: Int = 1 }
+data Deliverable { id: Int, terms: Terms = Terms {}, is_accepted: Bool = false }
+data Change { id: Int, work: Work, terms: Terms }
+data Entry { id: Int, day: Int, week: Int, cost: Int }
+data Totals { budget: Int, planned: Int, earned: Int, cost: Int }
+
+data Model {
+  work: List<Deliverable>,
+  today: Int = 1,
+  rate: Int = 50,
+  pending: Change? = none,
+  entries: List<Entry> = [],
+  ended_weeks: List<Totals> = [],
+  closed_weeks: Int = 0,
+}
+
+fn Terms.planned_by(self, today: Int) -> Int {
+  days = @due - @starts + 1
+  @budget * (today - @starts + 1).clamp(0, days) / days
+}
+
+fn Model.totals(self) -> Totals {
+  Totals {
+    budget: @work.sum(each => each.terms.budget),
+    planned: @work.sum(each => each.terms.planned_by(@today)),
+    earned: @work.sum(each => if each.is_accepted { each.terms.budget } else { 0 }),
+    cost: @entries.sum(entry => entry.cost),
+  }
+}
+
+// Adds a cost to the totals of that week and those after it, or of this week if that one is closed.
+// Returns the week that it went in.
+fn Model.book(edit self, week: Int, cost: Int) -> Int {
+  if week < @closed_weeks { return @ended_weeks.size }
+  for at in week..@ended_weeks.size { @ended_weeks[at].cost += cost }
+  week
+}
+
+fn expect_status(reply: Reply, is_allowed: Bool, status: Int) {
+  expect reply.status() == if is_allowed { status } else { 409 }
+}
+
+fn Model.propose(edit self, job: Job, wish: Wish) {
+  starts = @today + wish.starts_in - 5
+  terms = Terms { budget: wish.hundreds * 10_000, starts, due: starts + 3 * wish.days }
+  reply = job.propose([line(@work[wish.work].id, terms.budget / 100, terms.starts, terms.due)])
+  is_allowed = @pending is none and not @work[wish.work].is_accepted
+  expect_status(reply, is_allowed, 201)
+  if is_allowed {
+    @pending = Change { id: reply.int_at("id"), work: wish.work, terms }
+  }
+}
+
+fn Model.approve(edit self, job: Job) {
+  change = copy @pending else return
+  is_allowed = not @work[change.work].is_accepted
+  expect_status(job.approve(change.id), is_allowed, 204)
+  if is_allowed {
+    @work[change.work].terms = change.terms
+    @pending = none
+  }
+}
+
+// Each entry is for nine hours, so a day has room for two.
+fn Model.log(edit self, job: Job, day: Int) {
+  reply = job.log(@work[0].id, day, hours: 9)
+  is_allowed = @entries.count(entry => entry.day == day) < 2
+  expect_status(reply, is_allowed, 201)
+  if not is_allowed { return }
+
+  cost = 9 * @rate * 100
+  week = @book(if day < 1 { -1 } else { (min(day, @today) - 1) / 7 }, cost)
+  @entries.push(Entry { id: reply.int_at("id"), day, week, cost })
+}
+
+fn Model.take_step(edit self, job: Job, step: Step) {
+  match step {
+    :pass_days(days) => {
+      move_clock(24h * (days + 1))
+      for _ in 0..days + 1 {
+        if @today % 7 == 0 { @ended_weeks.push(@totals()) }
+        @today += 1
+      }
+    }
+    :propose(wish) => @propose(job, wish)
+    :approve => @approve(job)
+    :reject => if @pending is some(change) {
+      expect job.client.api.post("{job.path}/changes/{change.id}/reject", "").status() == 204
+      @pending = none
+    }
+    :agree(wish) => {
+      @propose(job, wish)
+      @approve(job)
+    }
+    :deliver(at) => {
+      is_allowed = @work[at].terms.budget > 0 and not @work[at].is_accepted
+      expect_status(job.submit(@work[at].id), is_allowed, 204)
+      expect_status(job.accept(@work[at].id), is_allowed, 204)
+      if is_allowed { @work[at].is_accepted = true }
+    }
+    // That's from tomorrow back, and may be before the project's first week.
+    :log(back) => @log(job, @today + 1 - 2 * back)
+    :void(pick) => if not @entries.is_empty() {
+      entry = @entries.remove(pick % @entries.size)
+      expect job.void(entry.id).status() == 204
+      _ = @book(entry.week, -entry.cost)
+    }
+    :set_rate(rate) => {
+      @rate = 37 * rate
+      give_rate(job.developer, @rate)
+    }
+    :close_week(pick) => {
+      week = pick % (@ended_weeks.size + 1)
+      is_over = week < @ended_weeks.size
+      expect_status(job.close_week(7 * week + 1), is_over, 204)
+      if is_over { @closed_weeks = max(@closed_weeks, week + 1) }
+    }
+  }
+}
+
+fn cents_at(reply: Reply, path: Str) -> Int {
+  reply.json_at(path).replace(".", "").to_int() else panic("{path} is an amount")
+}
+
+fn expect_progress(report: Reply, path: Str, totals: Totals) {
+  expect cents_at(report, "{path}.budget") == totals.budget
+  expect cents_at(report, "{path}.planned_value") == totals.planned
+  expect cents_at(report, "{path}.earned_value") == totals.earned
+}
+
+fn expect_figures(report: Reply, path: Str, totals: Totals) {
+  expect_progress(report, path, totals)
+  expect cents_at(report, "{path}.actual_cost") == totals.cost
+}
+
+// `seen` has each closed week as it was first shown, to the manager and to the client.
+fn Model.compare(self, job: Job, edit seen: List<(Text, Text)>) {
+  (figures, progress) = (job.figures(), job.client.api.get("{job.path}/progress"))
+  now = @totals()
+  expect_figures(figures, "current", now)
+  expect_progress(progress, "current", now)
+
+  weeks = [@ended_weeks, [now]].flatten()
+  expect figures.int_at("weeks.size") == weeks.size and progress.int_at("weeks.size") == weeks.size
+  for at, totals in weeks {
+    expect_figures(figures, "weeks.{at}.totals", totals)
+    expect_progress(progress, "weeks.{at}.totals", totals)
+    expect figures.json_at("weeks.{at}.is_closed") == "{at < @closed_weeks}"
+  }
+
+  for at in 0..@closed_weeks {
+    shown = (figures.json_at("weeks.{at}"), progress.json_at("weeks.{at}"))
+    if at < seen.size { expect shown == seen[at] } else { seen.push(shown) }
+  }
+
+  is_judged = now.earned > 0 and now.earned * 100 >= now.budget * 15
+  listed = if is_judged { "ranked.0" } else { "too_early_to_judge.0" }
+  expect partner().get("/portfolio").json_at("{listed}.figures") == figures.json_at("current")
+}
+
+fn play(steps: [Step]) {
+  with_server(() => {
+    job = start_project("shop")
+    var model = Model {
+      work: List.filled_by(3, _ => Deliverable { id: job.add_deliverable("Feature") }),
+    }
+
+    var seen = List<(Text, Text)>()
+    for step in steps {
+      model.take_step(job, step)
+      model.compare(job, edit seen)
+    }
+  })
+}
+
+// With fewer steps, little would happen on each side of the closing.
+type Half = List<Step> where 12 <= it.size <= 24
+
+test "the reports agree with a plain model, and closed weeks never change" (
+  before: Half,
+  after: Half,
+) {
+  set_time_limit(5m)
+  var steps = before.list()
+  steps.extend([:pass_days(6), :close_week(0)])
+  steps.extend(after)
+  play(steps)
+}
