@@ -2,13 +2,14 @@
 import keys
 import server/access_test { Customer }
 import server/request_search
-import server/scenarios
-import ./scenes { line, partner, project_body, start_project, test_keys, with_server }
+import server/scenarios { move_clock }
+import server/test_db
+import ./scenes { add_person, line, partner, project_body, start_project, test_keys, with_server }
 
 with scenarios
 with Keys, keys.KeyChecks = test_keys()
 
-// Makes a project with work in every state.
+// Makes a project with work in every state. Its first week is closed, and its second is over.
 fn set_up_project(name: Str) -> Customer {
   job = start_project(name)
   (manager, client) = (job.manager.api, job.client.api)
@@ -16,16 +17,39 @@ fn set_up_project(name: Str) -> Customer {
   job.agree(work.map(id => line(id, 250, 1, 10)))
   _ = job.void(job.log(work[0], day: 1, hours: 2).int_at("id"))
   _ = job.log(work[0], day: 1, hours: 1)
-  _ = job.propose([line(work[3], 300, 1, 12)])
   _ = partner().put(job.path, project_body(name, job.manager, job.client))
   job.deliver(work[0])
   for id in work[1..3] { _ = job.submit(id) }
-  _ = client.post("{job.path}/deliverables/{work[2]}/reject", `{"feedback":"Too slow"}`)
 
+  move_clock(24h * 14)
+  first_week = manager.get(job.path).text_at("first_week")
+  expect manager.post("{job.path}/weeks/{first_week}/close", "").status() == 204
+  _ = job.log(work[1], day: 1, hours: 1)
+  _ = client.post("{job.path}/deliverables/{work[2]}/reject", `{"feedback":"Too slow"}`)
+  for (person, answer) in [(client, "reject"), (manager, "withdraw")] {
+    id = job.propose([line(work[3], 900, 1, 12)]).int_at("id")
+    expect person.post("{job.path}/changes/{id}/{answer}", "").status() == 204
+  }
+
+  _ = job.propose([line(work[3], 300, 1, 12)])
+
+  // So that these lists have a second page.
+  _ = partner().post("/projects", project_body("{name} again", job.manager, job.client))
+  _ = manager.put("{job.path}/developers/{add_person("{name} tester", "developer").id}", "")
+  for list in ["/projects", "{job.path}/developers"] {
+    next = manager.get("{list}?limit=1").text_at("next")
+    expect manager.get("{list}?after={next}").status() == 200
+  }
+
+  agency = [manager, job.developer.api, partner()]
   Customer {
     people: [manager, job.developer.api, client],
     staff: [partner()],
     staff_only: ["/accounts/*", "/portfolio", "POST /projects", "PUT /projects/:project"],
+    never_changes: [
+      (agency, "select id from change_request where status = 'approved'"),
+      (agency, "select id from deliverable where status = 'accepted'"),
+    ],
     refused: [
       (client, "/projects/:project/figures"),
       (client, "/projects/:project/hours/*"),
@@ -38,19 +62,16 @@ fn set_up_project(name: Str) -> Customer {
 
 test "each route keeps projects apart, and refuses the wrong roles" {
   set_time_limit(10m)
-  access_test.run(with_server, set_up_project, [
+  access_test.run(with_server, set_up_project, read_rows: test_db.rows, [
     // The agency has one pool of developers.
     :shared_input("PUT /projects/:project/developers/:id", "id"),
-
-    // It only works once a week has passed, so weeks.tests tries each kind of caller.
-    :untested("/projects/:project/weeks/*"),
   ])
 }
 
-// Each seed takes over half a minute.
-type FewSeeds = request_search.Seed where it < 8
+// Each seed takes about 20 seconds.
+type FewSeeds = request_search.Seed where it < 16
 
 test "no request panics or breaks one of the database's rules" (seed: FewSeeds) {
   set_time_limit(10m)
-  request_search.run(with_server, seed, set_up_project)
+  request_search.run(with_server, seed, set_up_project, requests: 3000)
 }
