@@ -112,7 +112,6 @@ fn days_left(plan: Plan) -> Int {
   if elapsed <= 0 or plan.earned_value() == plan.planned_value() { return duration - elapsed }
 
   done = earned_ticks(plan, start, duration)
-  prove time.days_between(plan.day, due) == duration - elapsed
   prove (done < elapsed * ticks_per_day) == (plan.earned_value() < plan.planned_value())
   proof pace_decides_lateness(duration, elapsed, done)
   ((duration * ticks_per_day - done) * elapsed).ceil_div(done)

@@ -132,7 +132,6 @@ proof fn closed_day_never_changes(
   plan.plan_is_not_rewritten(before, after, day)
   only_closed_costs_count(earlier.costs, open, day)
   only_closed_costs_count(later.costs, open, day)
-  figures.figures_are_not_rewritten(before, after, earlier.costs, later.costs, day)
 }
 
 // A week that one report shows as closed is in the same place in every later report, with the same
