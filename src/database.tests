@@ -56,6 +56,16 @@ test "the database itself guards closed weeks, earned budgets and the client's s
     expect_stopped_by("accepted_in_open_week", acceptance(cart, by: 4, on: "2027-03-07"))
     expect_stopped_by("client_accepts", acceptance(cart, by: 1, on: "2027-03-08"))
 
+    // Nor does it do to name nobody.
+    expect_stopped_by(
+      "client_approves",
+      "update change_request set status = 'approved', decided_on = '2027-03-08' where id = 3",
+    )
+    expect_stopped_by(
+      "client_accepts",
+      "update deliverable set status = 'accepted', accepted_on = '2027-03-08' where id = {cart}",
+    )
+
     shop.deliver(cart)
     expect_stopped_by("earned_budget_is_final", approval(3, by: 4, on: "2027-03-08"))
   })

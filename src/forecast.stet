@@ -40,6 +40,8 @@ pub fn of(plan: Plan, actual_cost: Money) -> Forecast? {
       and found.loss.units == found.final_cost.units - budget
   }
 
+  claim if result is some(found) { found.finish_on == finish_on(plan) }
+
   // A forecast never forgets money that's been spent, hides an overrun or invents one.
   claim if result is some(found) { found.final_cost >= actual_cost }
   claim if result is some(found) { (found.loss > 0) == (actual_cost.units > earned) }
