@@ -1,18 +1,19 @@
 // Tracks the earned value of an app agency's projects, and forecasts their cost and finish date.
 // Any number of copies can share the database.
 //
-// No figure is stored. The database keeps dated facts, ledger.stet loads them, and plan.stet,
-// forecast.stet, figures.stet and ranking.stet work out how things stood on any day.
+// No figure is stored. The database keeps dated facts, ledger.stet loads them, and approvals.stet,
+// plan.stet, forecast.stet and figures.stet work out how things stood on any day. reports.stet and
+// ranking.stet put that in order.
 //
 // What must never happen, and what stops it:
 // - A deliverable earns more than its budget, or hours earn anything. There are claims in plan.stet
 //   and figures.stet, and database.stet freezes an accepted deliverable's budget.
-// - A closed week changes. figures.stet proves that later facts leave a day alone, and
-//   database.stet refuses a fact that's dated in a closed week.
+// - A closed week changes. database.stet refuses a fact that's dated in a closed week, and
+//   reports.stet proves that no other fact changes one. model.tests joins the two.
 // - A project is judged too early, or ranked wrongly. See the claims in forecast.stet and
 //   ranking.stet.
 // - A client sees costs, or someone decides in their place. A statement can only name a table
-//   through access.stet, and main.tests tries each route.
+//   through access.stet, and main.tests and access.tests try each route.
 
 import cores
 import keys
