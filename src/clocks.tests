@@ -1,8 +1,8 @@
-// Copies of the server share a database, but not a clock. Moving the clock back stands for a request
-// that reaches a copy whose clock is behind.
+// Copies of the server share a database, but not a clock. Moving the clock back stands for a
+// request that reaches a copy whose clock is behind.
 import keys
 import server/scenarios { move_clock }
-import ./scenes { line, start_project, test_keys, with_server }
+import ./scenes { Job, line, start_project, test_keys, with_server }
 
 with scenarios
 with Keys, keys.KeyChecks = test_keys()
@@ -53,5 +53,83 @@ test "a clock that's still in a closed week dates its writes in the open one" {
     expect shown.json_at("weeks.0") == closed
     expect shown.json_at("current.earned_value") == "250.00"
     expect shown.json_at("current.actual_cost") == "100.00"
+  })
+}
+
+// ## Any writes, on any clocks
+
+type Work = Int where 0 <= it < 2
+type Day = Int where -2 <= it <= 24
+type Hundreds = Int where 1 <= it <= 9
+type Write = agree(Work, Hundreds) | withdraw(Work) | deliver(Work) | log | void | close_last_week
+
+// `today` is what the server's clock says, numbered as for `march`.
+data Step { today: Day, write: Write }
+type Steps = List<Step> where 12 <= it.size <= 24
+
+data Deliverable { id: Int, budget: Int, is_accepted: Bool = false }
+data Done { work: List<Deliverable>, entries: List<Int> = [], today: Int = 1 }
+
+fn Done.set_clock(edit self, today: Int) {
+  move_clock(24h * (today - @today))
+  @today = today
+}
+
+// It only sends writes that are allowed, so each has to succeed.
+fn Done.send(edit self, job: Job, write: Write) {
+  match write {
+    :agree(at, hundreds) => if not @work[at].is_accepted {
+      @work[at].budget = 100 * hundreds
+      job.agree([line(@work[at].id, @work[at].budget, 1, 20)])
+    }
+    :withdraw(at) => if not @work[at].is_accepted {
+      id = job.propose([line(@work[at].id, 1, 1, 20)]).int_at("id")
+      expect job.manager.api.post("{job.path}/changes/{id}/withdraw", "").status() == 204
+    }
+    :deliver(at) => if not @work[at].is_accepted {
+      job.deliver(@work[at].id)
+      @work[at].is_accepted = true
+    }
+    :log => @entries.push(job.log(@work[0].id, @today, hours: 1).int_at("id"))
+    :void => if @entries.pop() is some(id) { expect job.void(id).status() == 204 }
+    :close_last_week => if @today > 7 {
+      expect job.close_week((@today - 8) / 7 * 7 + 1).status() == 204
+    }
+  }
+}
+
+// In every week, each deliverable has earned nothing, or the budget that it was accepted at.
+fn Done.expect_only_accepted_budgets(self, job: Job) {
+  earned = @work.map(each => if each.is_accepted { each.budget } else { 0 })
+  possible = [0, earned[0], earned[1], earned.sum()].map(amount => "{amount}.00")
+  shown = job.figures()
+  for at in 0..shown.int_at("weeks.size") {
+    expect possible.has(shown.json_at("weeks.{at}.totals.earned_value"))
+  }
+}
+
+test "whatever the clocks say, every write counts, and work earns what it was accepted at" (
+  steps: Steps,
+) {
+  set_time_limit(5m)
+  with_server(() => {
+    job = start_project("shop")
+    var done = Done {
+      work: [1000, 3000].map(budget => Deliverable { id: job.plan(budget, 1, 20), budget }),
+    }
+
+    for step in steps {
+      done.set_clock(step.today)
+      done.send(job, step.write)
+      done.expect_only_accepted_budgets(job)
+    }
+
+    done.set_clock(24)
+    done.expect_only_accepted_budgets(job)
+    shown = job.figures()
+    earned = done.work.filter(each => each.is_accepted).sum(each => each.budget)
+    expect shown.json_at("current.budget") == "{done.work.sum(each => each.budget)}.00"
+    expect shown.json_at("current.earned_value") == "{earned}.00"
+    expect shown.json_at("current.actual_cost") == "{50 * done.entries.size}.00"
   })
 }

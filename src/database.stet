@@ -212,5 +212,18 @@ pub Migrations is db.Schema {
           where later.project_id = new.project_id and later.id > new.id and later.status = 'approved')
         """,
     ).ignorable(),
+    // Otherwise the work would earn an older budget on the days in between.
+    db_rules.on_update(
+      "accepted_after_approval",
+      "deliverable",
+      """
+        new.accepted_on is null or new.accepted_on >= coalesce((
+          select change_request.decided_on from change_request
+          join change_line on change_line.change_id = change_request.id
+          where change_line.project_id = new.project_id and change_line.deliverable_id = new.id
+            and change_request.status = 'approved'
+          order by change_line.change_id desc limit 1), new.accepted_on)
+        """,
+    ).ignorable(),
   ]
 }

@@ -116,6 +116,17 @@ test "a change can't be approved after one with a higher id, unless that's anoth
   })
 }
 
+test "work can't be accepted on a day before its latest terms were approved" {
+  with_server(() => {
+    shop = start_project("shop")
+    login = shop.plan(1000, 1, 5)
+    pass_days(1)
+    shop.agree([line(login, 100, 1, 5)])
+    expect_stopped_by("accepted_after_approval", acceptance(login, by: 4, on: "2027-03-01"))
+    send(acceptance(login, by: 4, on: "2027-03-02"))
+  })
+}
+
 fn approval(id: Int, by: Int, on: Str) -> sql.Statement {
   """
     update change_request set status = 'approved', decided_by = {by}, decided_on = {on}::date
