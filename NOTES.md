@@ -18,6 +18,7 @@
 ## Other rules
 - Days are in UTC. Weeks run from Monday to Sunday, starting with the week in which the project was added.
 - A closed week is always shown as of its Sunday. A server whose clock is still before the last closed Sunday gives its reports as of that Sunday.
+- A server whose clock is behind never dates a decision, an acceptance, hours or a correction before the first open week. Nor does it date an acceptance before the approval of its terms, or a correction before its entry. It uses that later day.
 - A change counts from the day of its approval, and accepted work from the day of its acceptance. Neither can be backdated or undone. If a change's schedule starts in the past, its planned value catches up on the day of approval.
 - A project has one pending change at a time. A budget of zero drops a deliverable from the plan.
 - A change that names an accepted deliverable can't be proposed or approved. Further work on it is a new deliverable.

@@ -3,6 +3,14 @@ import time { Date }
 
 pub fn today() -> Date { time.date(Clock.now()) }
 
+// Another copy of the server may have a clock that's ahead of this one's. So a new fact is dated no
+// earlier than what it follows.
+pub fn today_or_later(earliest: Date) -> Date {
+  claim result >= earliest
+
+  max(today(), earliest)
+}
+
 pub fn days_after(day: Date, days: Int) -> Date {
   claim time.epoch_day(result) == time.epoch_day(day) + days
 
@@ -22,8 +30,10 @@ pub fn mondays(first: Date, last: Date) -> List<Date> {
 // Returns the day on which a cost or a correction for `day` counts. If that day's week is closed it
 // counts today, so that it's neither lost nor written into the past.
 pub fn booking_day(day: Date, first_open_week: Date, today: Date) -> Date {
+  proved require first_open_week <= today
+
   claim if first_open_week <= day <= today { result == day } else { result == today }
-  claim if first_open_week <= today { first_open_week <= result <= today }
+  claim first_open_week <= result <= today
 
   if first_open_week <= day <= today { day } else { today }
 }

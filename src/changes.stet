@@ -138,9 +138,10 @@ fn decide(
   // One of its deliverables may have been accepted since it was proposed.
   if status == :approved { check_none_accepted(by, edit tx, lines_of(by, edit tx, id)) }
 
+  today = calendar.today_or_later(by.project.first_open_week)
   tx.must_change("""
     update {changes}
-    set status = {status}, decided_by = {by.account_id}, decided_on = {calendar.today()}
+    set status = {status}, decided_by = {by.account_id}, decided_on = {today}
     where id = {id}
     """)
 }

@@ -46,17 +46,21 @@ data Deliverable is Row {
   budget: Money?,
   starts_on: Date?,
   due_on: Date?,
+  approved_on: Date?,
   accepted_on: Date?,
   feedback: Text?,
 }
 
-Deliverable is Json { writes_null = true }
+Deliverable is Json {
+  writes_null = true
+  skip approved_on
+}
 
 fn with_approved_terms(participant: Participant) -> sql.Rows<Deliverable> {
   """
-    select deliverable.*, terms.budget, terms.starts_on, terms.due_on
+    select deliverable.*, terms.budget, terms.starts_on, terms.due_on, terms.approved_on
     from {access.deliverables(participant)} left join lateral (
-      select budget, starts_on, due_on
+      select budget, starts_on, due_on, decided_on as approved_on
       from {access.lines(participant)}
       join {access.changes(participant)} on change_request.id = change_line.change_id
       where change_line.deliverable_id = deliverable.id and change_request.status = 'approved'
@@ -91,10 +95,14 @@ fn submit(manager: Manager, edit tx: Tx, id: Int) {
 }
 
 fn accept(client: Client, edit tx: Tx, id: Int) {
-  find_with_status(client.on, edit tx, id, :submitted).check_funded()
+  deliverable = find_with_status(client.on, edit tx, id, :submitted)
+  deliverable.check_funded()
+
+  approved_on = deliverable.approved_on else panic("a budget comes from an approved change")
+  today = calendar.today_or_later(max(client.on.project.first_open_week, approved_on))
   tx.must_change("""
     update {access.deliverables_to_review(client)}
-    set status = 'accepted', accepted_by = {client.on.account_id}, accepted_on = {calendar.today()}
+    set status = 'accepted', accepted_by = {client.on.account_id}, accepted_on = {today}
     where id = {id}
     """)
 }

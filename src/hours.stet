@@ -32,7 +32,8 @@ fn cost_of(hours: HoursInDay, rate: HourlyRate) -> Money {
 data NewEntry is Json { deliverable_id: Int, worked_on: Day, hours: HoursInDay }
 
 fn log_hours(developer: Developer, edit tx: Tx, new: NewEntry) -> Created<Added> {
-  today = calendar.today()
+  project = developer.on.project
+  today = calendar.today_or_later(project.first_open_week)
 
   // East of Greenwich it may already be tomorrow.
   if time.days_between(today, new.worked_on) > 1 {
@@ -45,7 +46,6 @@ fn log_hours(developer: Developer, edit tx: Tx, new: NewEntry) -> Created<Added>
   rate = access.own_rate(developer, edit tx)
     else fail error.conflict("A partner has to set your rate first.", code: "no_rate")
 
-  project = developer.on.project
   booked_on = calendar.booking_day(new.worked_on, project.first_open_week, today)
   Created(row.required(tx.execute_one<Added>("""
     insert into {access.own_entries(developer)}
@@ -81,6 +81,7 @@ fn void_entry(employee: Employee, edit tx: Tx, id: Int) {
   }
 
   first_open_week = employee.on.project.first_open_week
-  reversed_on = calendar.booking_day(entry.booked_on, first_open_week, calendar.today())
+  today = calendar.today_or_later(max(first_open_week, entry.booked_on))
+  reversed_on = calendar.booking_day(entry.booked_on, first_open_week, today)
   tx.must_change("update {entries} set reversed_on = {reversed_on} where id = {id}")
 }
