@@ -2,7 +2,7 @@
 // request that reaches a copy whose clock is behind.
 import keys
 import server/scenarios { move_clock }
-import ./scenes { Job, line, start_project, test_keys, with_server }
+import ./scenes { Job, line, partner, start_project, test_keys, with_server }
 
 with scenarios
 with Keys, keys.KeyChecks = test_keys()
@@ -53,6 +53,23 @@ test "a clock that's still in a closed week dates its writes in the open one" {
     expect shown.json_at("weeks.0") == closed
     expect shown.json_at("current.earned_value") == "250.00"
     expect shown.json_at("current.actual_cost") == "100.00"
+  })
+}
+
+test "the portfolio counts all of a closed week, on a clock that's still in it" {
+  with_server(() => {
+    shop = start_project("shop")
+    (login, _) = (shop.plan(250, 1, 5), shop.plan(750, 6, 20))
+    move_clock(24h * 6)
+    expect shop.log(login, day: 7, hours: 10).status() == 201
+    shop.deliver(login)
+    move_clock(24h)
+    expect shop.close_week(1).status() == 204
+
+    move_clock(-48h)
+    expect shop.figures().json_at("current.forecast.loss") == "1000.00"
+    expect partner().get("/portfolio").int_at("too_early_to_judge.size") == 0
+    expect partner().get("/portfolio").json_at("ranked.0.forecast_loss") == "1000.00"
   })
 }
 
