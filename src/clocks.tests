@@ -125,6 +125,12 @@ fn Done.expect_only_accepted_budgets(self, job: Job) {
   }
 }
 
+fn expect_portfolio_agrees(job: Job) {
+  shown = job.figures()
+  list = if shown.json_at("current.forecast") == "null" { "too_early_to_judge" } else { "ranked" }
+  expect partner().get("/portfolio").json_at("{list}.0.figures") == shown.json_at("current")
+}
+
 test "whatever the clocks say, every write counts, and work earns what it was accepted at" (
   steps: Steps,
 ) {
@@ -139,6 +145,7 @@ test "whatever the clocks say, every write counts, and work earns what it was ac
       done.set_clock(step.today)
       done.send(job, step.write)
       done.expect_only_accepted_budgets(job)
+      expect_portfolio_agrees(job)
     }
 
     done.set_clock(24)
