@@ -1,8 +1,14 @@
 // Loads the dated facts that a project's figures are worked out from.
+import time { Date }
 import server/db { Tx }
-import ./access { Manager, Participant }
+import ./access { Manager, Participant, Project }
 import ./approvals { Approval }
 import ./figures { DailyCost }
+import ./reports { Timeline }
+
+pub fn timeline(project: Project, today: Date) -> Timeline {
+  Timeline { first_week: project.first_week, first_open_week: project.first_open_week, today }
+}
 
 pub fn approvals(participant: Participant, edit tx: Tx) -> List<Approval> {
   // The database keeps the ids of approved changes in order of approval.

@@ -42,6 +42,13 @@ spec fn lists_weeks<T: Any>(weeks: [Week<T>], timeline: Timeline) -> Bool {
     })
 }
 
+// A closed week is over, even if this server's clock is behind that of the one that closed it.
+fn Timeline.as_of(self) -> Date {
+  claim result == time.date_of_epoch_day(current_day(self))
+
+  max(@today, calendar.days_after(@first_open_week, -1))
+}
+
 fn report<T: Owned>(timeline: Timeline, totals_on: fn(Date) -> T) -> Report<T> {
   claim lists_weeks(result.weeks, timeline)
   claim every at, week in result.weeks {
@@ -50,8 +57,7 @@ fn report<T: Owned>(timeline: Timeline, totals_on: fn(Date) -> T) -> Report<T> {
 
   claim identical(result.current, totals_on(time.date_of_epoch_day(current_day(timeline))))
 
-  // A closed week is over, even if this server's clock is behind that of the one that closed it.
-  today = max(timeline.today, calendar.days_after(timeline.first_open_week, -1))
+  today = timeline.as_of()
   weeks = calendar.mondays(timeline.first_week, today).map(week => {
     sunday = calendar.days_after(week, 6)
     Week {
@@ -70,6 +76,9 @@ pub fn of_progress(timeline: Timeline, rows: [Approval]) -> Report<Progress> {
     week.totals == Progress.of(Plan.as_of(approvals.histories_of(rows), last_day_of(timeline, at)))
   }
 
+  spec today = time.date_of_epoch_day(current_day(timeline))
+  claim result.current == Progress.of(Plan.as_of(approvals.histories_of(rows), today))
+
   histories = approvals.histories_of(rows)
   report(timeline, day => Progress.of(Plan.as_of(histories, day)))
 }
@@ -83,8 +92,20 @@ pub fn of_figures(timeline: Timeline, rows: [Approval], costs: [DailyCost]) -> R
     )
   }
 
+  spec today = time.date_of_epoch_day(current_day(timeline))
+  claim result.current
+    == Figures.of(Plan.as_of(approvals.histories_of(rows), today), figures.cost_by(costs, today))
+
   histories = approvals.histories_of(rows)
   report(timeline, day => Figures.of(Plan.as_of(histories, day), figures.cost_by(costs, day)))
+}
+
+// A report's `current`, without the work of its weeks.
+pub fn current_figures(timeline: Timeline, rows: [Approval], costs: [DailyCost]) -> Figures {
+  claim if of_figures(timeline, rows, costs) returns whole { result == whole.current }
+
+  today = timeline.as_of()
+  Figures.of(Plan.as_of(approvals.histories_of(rows), today), figures.cost_by(costs, today))
 }
 
 // ## Closed weeks never change

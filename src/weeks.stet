@@ -4,11 +4,11 @@ import time { Date }
 import server/db { Tx }
 import server/http
 import server/verbs { Verbs }
-import ./access { Manager, Participant, Project }
+import ./access { Manager, Participant }
 import ./calendar
 import ./figures { Figures, Progress }
 import ./ledger
-import ./reports { Report, Timeline }
+import ./reports { Report }
 
 pub fn add_routes(edit router: http.Router<Text>) {
   router.query("GET /projects/:project/progress", show_progress)
@@ -16,21 +16,15 @@ pub fn add_routes(edit router: http.Router<Text>) {
   router.change("POST /projects/:project/weeks/:week/close", close_week)
 }
 
-fn timeline(project: Project) -> Timeline {
-  Timeline {
-    first_week: project.first_week,
-    first_open_week: project.first_open_week,
-    today: calendar.today(),
-  }
-}
-
 fn show_progress(participant: Participant, edit tx: Tx) -> Report<Progress> {
-  reports.of_progress(timeline(participant.project), ledger.approvals(participant, edit tx))
+  timeline = ledger.timeline(participant.project, calendar.today())
+  reports.of_progress(timeline, ledger.approvals(participant, edit tx))
 }
 
 fn show_figures(manager: Manager, edit tx: Tx) -> Report<Figures> {
+  timeline = ledger.timeline(manager.on.project, calendar.today())
   approvals = ledger.approvals(manager.on, edit tx)
-  reports.of_figures(timeline(manager.on.project), approvals, ledger.costs(manager, edit tx))
+  reports.of_figures(timeline, approvals, ledger.costs(manager, edit tx))
 }
 
 // This also closes any earlier weeks that are still open.
