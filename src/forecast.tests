@@ -47,6 +47,15 @@ test "less than a day's work still sets a pace" {
   expect finish_on(on_day(6, [accepted(20, 1, 1), open(80, 1, 1)])) == march(30)
 }
 
+test "if a third of the work took 10 days, all of it takes 30" {
+  expect finish_on(on_day(10, [accepted(100, 1, 10), open(200, 1, 10)])) == march(30)
+}
+
+test "if a third of one day's work took 10 days, a plan of 100 days takes 3000" {
+  plan = on_day(10, [accepted(100, 1, 1), open(200, 1, 1), open(100, 2, 100)])
+  expect finish_on(plan) == march(3000)
+}
+
 test "a finish beyond the calendar has no date, but still has a cost" {
   expect of(on_day(20_000, [accepted(20, 1, 1), open(79, 1, 1), open(1, 1, 25_000)]), 40)
     == Forecast { final_cost: 200, loss: 100, finish_on: none }
