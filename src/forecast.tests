@@ -79,3 +79,17 @@ test "unfinished work ends in the future, and late only if it's behind" (
   expect finish > plan.day
   expect (finish > due) == (plan.earned_value() < plan.planned_value())
 }
+
+type Count = Int where 1 <= it <= 60
+
+test "on an even plan, the whole takes as much longer as it's larger than what's done" (
+  done: Count,
+  left: Count,
+  days: Count,
+  today: Count,
+) {
+  plan = on_day(today, [accepted(Budget(done * days), 1, days), open(Budget(left * days), 1, days)])
+  if stage(plan) != :under_way { return }
+
+  expect finish_on(plan) == march((today * (done + left)).ceil_div(done))
+}
