@@ -82,8 +82,6 @@ pub fn finish_on(plan: Plan) -> Date? {
   }
 }
 
-const ticks_per_day = 1000
-
 // This is the earned schedule method: if 10 days' planned work took 20, the rest takes twice as
 // long too. The ratio of earned to planned value wouldn't do, since it stops falling once the due
 // date has passed.
@@ -113,31 +111,44 @@ fn days_left(plan: Plan) -> Int {
   // Before the start there's no pace to measure, so the plan stands.
   if elapsed <= 0 or plan.earned_value() == plan.planned_value() { return duration - elapsed }
 
-  done = earned_ticks(plan, start, duration)
-  prove (done < elapsed * ticks_per_day) == (plan.earned_value() < plan.planned_value())
-  proof pace_decides_lateness(duration, elapsed, done)
-  ((duration * ticks_per_day - done) * elapsed).ceil_div(done)
+  done = earned_days(plan, start, duration)
+  prove (done.parts < elapsed * done.parts_per_day) == (plan.earned_value() < plan.planned_value())
+  days_at_pace(duration, done, elapsed) - elapsed
 }
 
-proof fn pace_decides_lateness(duration: Int, elapsed: Int, done: Int) {
-  require elapsed > 0, 0 < done < duration * ticks_per_day
+// A number of days, as an exact fraction. A slow pace would multiply any rounding of it.
+data Days { parts: Int, parts_per_day: Int }
 
-  spec left = ((duration * ticks_per_day - done) * elapsed).ceil_div(done)
-  claim left >= 1 and (left > duration - elapsed) == (done < elapsed * ticks_per_day)
+// Returns how long `duration` days' work takes, if `done` took `elapsed` days.
+fn days_at_pace(duration: Int, done: Days, elapsed: Int) -> Int {
+  spec whole = duration * done.parts_per_day
+  proved require duration > 0 and elapsed > 0 and 0 < done.parts < whole
+
+  // That many days are enough, and one fewer isn't.
+  claim (result - 1) * done.parts < elapsed * whole <= result * done.parts
+  claim result > elapsed and (result > duration) == (done.parts < elapsed * done.parts_per_day)
+
+  elapsed.mul_div(duration * done.parts_per_day, done.parts, :up)
+    else panic("with 15% earned, over a seventh of a day's work is done")
 }
 
 // Returns how long the plan takes to reach the value that has been earned.
-fn earned_ticks(plan: Plan, start: Date, duration: Int) -> Int {
+fn earned_days(plan: Plan, start: Date, duration: Int) -> Days {
   spec eve = time.epoch_day(start) - 1
   proved require duration >= 1
   proved require planned_on(plan, eve) == 0
   proved require planned_on(plan, eve + duration) == plan.budget().units
-  proved require plan.earned_value() < plan.budget() <= plan.earned_value() * ticks_per_day
+  proved require 0 < plan.earned_value() < plan.budget()
 
   spec elapsed = time.epoch_day(plan.day) - eve
-  claim 0 < result < duration * ticks_per_day
-  claim if plan.earned_value() < plan.planned_value() { result < elapsed * ticks_per_day }
-  claim if plan.earned_value() > plan.planned_value() { result >= elapsed * ticks_per_day }
+  claim 0 < result.parts < duration * result.parts_per_day
+  claim if plan.earned_value() < plan.planned_value() {
+    result.parts < elapsed * result.parts_per_day
+  }
+
+  claim if plan.earned_value() > plan.planned_value() {
+    result.parts >= elapsed * result.parts_per_day
+  }
 
   earned = plan.earned_value()
 
@@ -165,7 +176,8 @@ fn earned_ticks(plan: Plan, start: Date, duration: Int) -> Int {
 
   proof planned_value_never_falls(plan, eve + high, eve + duration)
   (before, after) = (planned_after(plan, start, low), planned_after(plan, start, high))
-  low * ticks_per_day + (earned - before).units * ticks_per_day / (after - before).units
+  parts_per_day = (after - before).units
+  Days { parts: low * parts_per_day + (earned - before).units, parts_per_day }
 }
 
 fn planned_after(plan: Plan, start: Date, days: Int) -> Money {

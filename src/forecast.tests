@@ -61,6 +61,15 @@ test "a finish beyond the calendar has no date, but still has a cost" {
     == Forecast { final_cost: 200, loss: 100, finish_on: none }
 }
 
+test "the longest plan, with nearly the largest budget on its last day, has a finish" {
+  (first, last) = (-9920, 63_128)
+  expect "{march(first)} {march(last)}" == "2000-01-01 2199-12-31"
+
+  var items = List.filled(499, accepted(1_000_000_000, last, last))
+  items.push(open(0.01, first, first))
+  expect finish_on(on_day(1, items)) == march(2)
+}
+
 data Drawn { budget: Budget, starts: u8, length: u8, is_accepted: Bool }
 
 test "unfinished work ends in the future, and late only if it's behind" (
