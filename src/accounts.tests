@@ -1,6 +1,7 @@
 import keys
-import server/scenarios { anonymous }
-import ./scenes { add_person, give_rate, partner, test_keys, with_server }
+import tasks
+import server/scenarios { Reply, anonymous, wait }
+import ./scenes { Person, add_person, give_rate, partner, test_keys, with_server }
 
 with scenarios
 with Keys, keys.KeyChecks = test_keys()
@@ -23,6 +24,26 @@ test "only partners hand out tokens, and one that's replaced or revoked stops wo
     expect mia.api.get("/accounts").status() == 401
     expect partner().post("/accounts/{pat.id}/token", "").status() == 201
     expect pat.api.get("/accounts").status() == 401
+  })
+}
+
+// The token is revoked after the request's headers have arrived, and before its body has.
+fn call_while_revoked(person: Person, method: Str, path: Str) -> Reply {
+  (reply, _) = tasks.all(
+    () => person.api.with_slow_body(2s).call(method, path, `{      }`),
+    () => {
+      wait(1s)
+      expect partner().delete("/accounts/{person.id}/token").status() == 204
+    },
+  )
+
+  reply
+}
+
+test "a partner can't outlast their dismissal by holding a request for a new token open" {
+  with_server(() => {
+    pat = add_person("pat", "partner")
+    expect call_while_revoked(pat, "POST", "/accounts/{pat.id}/token").status() == 401
   })
 }
 
