@@ -1,7 +1,9 @@
 import keys
 import tasks
-import server/scenarios { Reply, anonymous, wait }
-import ./scenes { Person, add_person, give_rate, partner, test_keys, with_server }
+import server/scenarios { Reply, anonymous, fill_in_path, served_routes, wait }
+import ./scenes {
+  Person, add_person, give_rate, partner, sign_in, start_project, test_keys, with_server,
+}
 
 with scenarios
 with Keys, keys.KeyChecks = test_keys()
@@ -44,6 +46,21 @@ test "a partner can't outlast their dismissal by holding a request for a new tok
   with_server(() => {
     pat = add_person("pat", "partner")
     expect call_while_revoked(pat, "POST", "/accounts/{pat.id}/token").status() == 401
+  })
+}
+
+test "no route serves anyone whose token was revoked while their request arrived" {
+  with_server(() => {
+    shop = start_project("shop")
+    ids = [shop.client.id, shop.developer.id, shop.manager.id, add_person("pat", "partner").id]
+    for (method, pattern) in served_routes() {
+      if pattern == "/healthz" { continue }
+
+      // The wrong role may be refused on the headers alone.
+      path = fill_in_path(pattern, ["1"])[0]
+      statuses = ids.map(id => call_while_revoked(sign_in("leaver", id), method, path).status())
+      expect (pattern, Set.of(statuses.filter(status => status != 403)).keys()) == (pattern, [401])
+    }
   })
 }
 

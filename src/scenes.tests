@@ -29,7 +29,11 @@ pub data Person { id: Int, api: TestClient }
 
 pub fn add_person(name: Str, role: Str) -> Person {
   body = json.object().put("name", name).put("role", role).finish()
-  id = partner().post("/accounts", body).int_at("id")
+  sign_in(name, partner().post("/accounts", body).int_at("id"))
+}
+
+// Gives the account a new token.
+pub fn sign_in(name: Str, id: Int) -> Person {
   Person { id, api: with_token(name, partner().post("/accounts/{id}/token", "").text_at("token")) }
 }
 
