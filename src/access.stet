@@ -11,7 +11,7 @@ import sql { Row }
 import time { Date }
 import server/auth
 import server/db { Tx }
-import server/http { SignedIn, Staff }
+import server/http { SignedIn }
 import server/row
 import server/row_ids { Id }
 import server/tables
@@ -26,36 +26,64 @@ pub Role is Json
 pub Role is Row
 
 // The first migration adds this account, which is a partner.
-const admin_id: Str = "1"
+const admin_id = 1
 
 data TokenOwner is Row { id: Int, role: Role }
 
+// Whose token a request had when its headers arrived. The admin's has no hash.
+pub type Bearer { account_id: Int, token_hash: [u8; 32]? }
+
+fn id_of(bearer: Bearer) -> Text { "{bearer.account_id}" }
+
 // The admin's token is a setting. Every other is stored, as its hash.
-pub fn sign_in(request: http.SignInRequest, admin_token: keys.Key) -> auth.SignIn<Text> {
+pub fn sign_in(request: http.SignInRequest, admin_token: keys.Key) -> auth.SignIn<Bearer> {
   proof = auth.verify_key("ADMIN_TOKEN", request.bearer(), admin_token) catch e {
     return auth.key_unavailable(e)
   }
 
   if proof is not none {
-    return auth.by_proof_lookup(proof, _ => :found(copy admin_id, Int(Role.partner)))
+    admin = Bearer { account_id: admin_id, token_hash: none }
+    return auth.by_proof_lookup_with_id(proof, _ => :found(admin, Int(Role.partner)), id_of)
   }
 
-  auth.by_hash(request.bearer(), hash => {
-    owner = Accounts.whole().find_by_token<TokenOwner>("token_hash", hash) else return :unknown
-    :found("{owner.id}", Int(owner.role))
-  })
+  auth.by_hash_with_id(request.bearer(), find_bearer, id_of)
 }
 
-pub type Partner = Staff<Text>
-
-fn account_id(user: SignedIn<Text>) -> Int {
-  user.id.to_int() else panic("sign_in gives each caller their account's number")
+fn find_bearer(take hash: [u8; 32]) -> auth.LookupResult<Bearer> {
+  owner = Accounts.whole().find_by_token<TokenOwner>("token_hash", hash) else return :unknown
+  :found(Bearer { account_id: owner.id, token_hash: hash }, Int(owner.role))
 }
 
-fn role_of(user: SignedIn<Text>) -> Role {
-  claim Int(result) == user.role
+// Anyone whose token still works. A request's body may come seconds after its headers, so each kind
+// of caller begins with this check, in the request's transaction.
+pub check User { account_id: Int, role: Role }
 
-  Role.all.get(user.role) else panic("sign_in gives each caller their role's number")
+fn find_user(by: SignedIn<Bearer>, edit tx: Tx) -> User {
+  claim if succeeds { Int(result.role) == by.role }
+
+  if by.id.token_hash is some(hash) {
+    _ = tx.one<Int>("select id from {Accounts.rows()} where token_hash = {hash}")
+      else fail error.new(401, code: "token_revoked")
+  }
+
+  role = Role.all.get(by.role) else panic("sign_in gives each caller their role's number")
+  User { account_id: by.id.account_id, role }
+}
+
+pub User is verbs.Caller<Bearer> {
+  checks = ["token works"]
+  fn admit(take by: SignedIn<Bearer>, _given: (), edit tx: Tx) -> User { find_user(by, edit tx) }
+}
+
+pub check Partner { user: User } where @user.role is :partner
+
+pub Partner is verbs.Caller<Bearer> {
+  checks = ["partner"]
+  fn admit(take by: SignedIn<Bearer>, _given: (), edit tx: Tx) -> Partner {
+    user = find_user(by, edit tx)
+    if user.role is not :partner { fail error.forbidden() }
+    Partner { user }
+  }
 }
 
 // Anyone who may see the project in the path. To everyone else it doesn't exist.
@@ -64,22 +92,22 @@ pub check Participant { pub readonly account_id: Int, role: Role, pub readonly p
 pub data InProject { project: Int }
 
 fn find_participant(
-  user: SignedIn<Text>,
+  by: SignedIn<Bearer>,
   given: InProject,
   edit tx: Tx,
   roles: [Role],
 ) -> Participant {
-  claim if succeeds { Int(result.role) == user.role and roles.has(result.role) }
+  claim if succeeds { Int(result.role) == by.role and roles.has(result.role) }
 
+  user = find_user(by, edit tx)
   project = error.found(tx.find<Project>(projects_of(user), given.project))
-  role = role_of(user)
-  if not roles.has(role) { fail error.forbidden() }
-  Participant { account_id: account_id(user), role, project }
+  if not roles.has(user.role) { fail error.forbidden() }
+  Participant { account_id: user.account_id, role: user.role, project }
 }
 
-pub Participant is verbs.Caller<Text> {
+pub Participant is verbs.Caller<Bearer> {
   checks = ["on the project"]
-  fn admit(take by: SignedIn<Text>, given: InProject, edit tx: Tx) -> Participant {
+  fn admit(take by: SignedIn<Bearer>, given: InProject, edit tx: Tx) -> Participant {
     find_participant(by, given, edit tx, Role.all)
   }
 }
@@ -87,34 +115,34 @@ pub Participant is verbs.Caller<Text> {
 // The project's manager, or a partner.
 pub check Manager { pub readonly on: Participant } where @on.role is :manager | :partner
 
-pub Manager is verbs.Caller<Text> {
+pub Manager is verbs.Caller<Bearer> {
   checks = ["on the project", "manager or partner"]
-  fn admit(take by: SignedIn<Text>, given: InProject, edit tx: Tx) -> Manager {
+  fn admit(take by: SignedIn<Bearer>, given: InProject, edit tx: Tx) -> Manager {
     Manager { on: find_participant(by, given, edit tx, [:manager, :partner]) }
   }
 }
 
 pub fn manage_every_project(partner: Partner, edit tx: Tx) -> List<Manager> {
-  me = account_id(http.caller_of_staff(partner))
+  (account_id, role) = (partner.user.account_id, partner.user.role)
   projects = tx.all<Project>("select * from {all_projects(partner)} order by id")
-  projects.map(project => Manager { on: Participant { account_id: me, role: :partner, project } })
+  projects.map(project => Manager { on: Participant { account_id, role, project } })
 }
 
 // The project's client. Not even a partner stands in for them.
 pub check Client { pub readonly on: Participant } where @on.role is :client
 
-pub Client is verbs.Caller<Text> {
+pub Client is verbs.Caller<Bearer> {
   checks = ["on the project", "client"]
-  fn admit(take by: SignedIn<Text>, given: InProject, edit tx: Tx) -> Client {
+  fn admit(take by: SignedIn<Bearer>, given: InProject, edit tx: Tx) -> Client {
     Client { on: find_participant(by, given, edit tx, [:client]) }
   }
 }
 
 pub check Developer { pub readonly on: Participant } where @on.role is :developer
 
-pub Developer is verbs.Caller<Text> {
+pub Developer is verbs.Caller<Bearer> {
   checks = ["on the project", "developer"]
-  fn admit(take by: SignedIn<Text>, given: InProject, edit tx: Tx) -> Developer {
+  fn admit(take by: SignedIn<Bearer>, given: InProject, edit tx: Tx) -> Developer {
     Developer { on: find_participant(by, given, edit tx, [:developer]) }
   }
 }
@@ -122,9 +150,9 @@ pub Developer is verbs.Caller<Text> {
 // Anyone on the project but its client.
 pub check Employee { pub readonly on: Participant } where @on.role is not :client
 
-pub Employee is verbs.Caller<Text> {
+pub Employee is verbs.Caller<Bearer> {
   checks = ["on the project", "not a client"]
-  fn admit(take by: SignedIn<Text>, given: InProject, edit tx: Tx) -> Employee {
+  fn admit(take by: SignedIn<Bearer>, given: InProject, edit tx: Tx) -> Employee {
     Employee { on: find_participant(by, given, edit tx, [:developer, :manager, :partner]) }
   }
 }
@@ -185,10 +213,10 @@ Assignments is tables.Shared { name = "assignment" }
 
 pub fn all_projects(_: Partner) -> sql.Writable<Projects, sql.Everyone> { Projects.rows() }
 
-pub fn projects_of(user: SignedIn<Text>) -> sql.Rows<Projects> {
-  me = account_id(user)
+pub fn projects_of(user: User) -> sql.Rows<Projects> {
+  me = user.account_id
   Projects.rows()
-    .where(match role_of(user) {
+    .where(match user.role {
       :client => "client_id = {me}"
       :developer => "id in (select project_id from {Assignments.rows()} where developer_id = {me})"
       :manager => "manager_id = {me}"

@@ -10,11 +10,11 @@ import server/db { Page, Tx }
 import server/http { Created }
 import server/row
 import server/verbs { Verbs }
-import ./access { Changes, Client, Manager, Participant }
+import ./access { Bearer, Changes, Client, Manager, Participant }
 import ./calendar
 import ./values { Added, Budget, Day, Paging, Remark, max_deliverables }
 
-pub fn add_routes(edit router: http.Router<Text>) {
+pub fn add_routes(edit router: http.Router<Bearer>) {
   router.change("POST /projects/:project/changes", propose)
   router.query("GET /projects/:project/changes", list_changes)
   router.query("GET /projects/:project/changes/:id", show_change)

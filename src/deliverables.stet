@@ -8,11 +8,11 @@ import server/db { Page, Tx }
 import server/http { Created }
 import server/row
 import server/verbs { Verbs }
-import ./access { Client, Manager, Participant }
+import ./access { Bearer, Client, Manager, Participant }
 import ./calendar
 import ./values { Added, Money, Name, Paging, Remark, max_deliverables }
 
-pub fn add_routes(edit router: http.Router<Text>) {
+pub fn add_routes(edit router: http.Router<Bearer>) {
   router.change("POST /projects/:project/deliverables", add_deliverable)
   router.query("GET /projects/:project/deliverables", list_deliverables)
   router.change("POST /projects/:project/deliverables/:id/submit", submit)

@@ -8,11 +8,11 @@ import server/db { Page, Tx }
 import server/http { Created }
 import server/row
 import server/verbs { Verbs }
-import ./access { Developer, Employee }
+import ./access { Bearer, Developer, Employee }
 import ./calendar
 import ./values { Added, Day, HourlyRate, Money, Paging }
 
-pub fn add_routes(edit router: http.Router<Text>) {
+pub fn add_routes(edit router: http.Router<Bearer>) {
   router.change("POST /projects/:project/hours", log_hours)
   router.query("GET /projects/:project/hours", list_entries)
   router.change("POST /projects/:project/hours/:id/void", void_entry)

@@ -14,6 +14,9 @@
 //   ranking.stet.
 // - A client sees costs, or someone decides in their place. A statement can only name a table
 //   through access.stet, and main.tests and access.tests try each route.
+// - A revoked token still works. Each kind of caller in access.stet checks it again in the
+//   request's transaction, package.stet rules out the library's own, and accounts.tests tries each
+//   route.
 
 import cores
 import keys
@@ -22,7 +25,7 @@ import system
 import server/config
 import server/db { Db }
 import server/http
-import ./access { Role }
+import ./access { Bearer }
 import ./accounts
 import ./database
 import ./portfolio
@@ -32,7 +35,7 @@ import ./changes
 import ./deliverables
 import ./projects
 
-fn add_routes(edit router: http.Router<Text>) {
+fn add_routes(edit router: http.Router<Bearer>) {
   accounts.add_routes(edit router)
   projects.add_routes(edit router)
   deliverables.add_routes(edit router)
@@ -53,7 +56,7 @@ pub fn main() {
     fail config.invalid("ADMIN_TOKEN", "it's under 16 bytes, so it could be guessed")
   }
 
-  http_config = http.Config { max_body: 131_072, staff_role: Int(Role.partner) }
+  http_config = http.Config { max_body: 131_072 }
 
   // Check the settings first, since a migration can't be undone.
   http_config.validate(host)

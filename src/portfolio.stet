@@ -2,13 +2,15 @@
 import server/db { Tx }
 import server/http
 import server/verbs { Verbs }
-import ./access { Partner }
+import ./access { Bearer, Partner }
 import ./calendar
 import ./ledger
 import ./ranking { Ranking, Standing }
 import ./reports
 
-pub fn add_routes(edit router: http.Router<Text>) { router.query("GET /portfolio", show_portfolio) }
+pub fn add_routes(edit router: http.Router<Bearer>) {
+  router.query("GET /portfolio", show_portfolio)
+}
 
 // This loads one project at a time, so it needs only as much memory as the largest does.
 fn show_portfolio(partner: Partner, edit tx: Tx) -> Ranking {

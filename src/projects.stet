@@ -2,14 +2,14 @@
 import error
 import json { Json }
 import server/db { Page, Tx }
-import server/http { Created, SignedIn }
+import server/http { Created }
 import server/row
 import server/verbs { Verbs }
-import ./access { Manager, Participant, Partner, Project, Role }
+import ./access { Bearer, Manager, Participant, Partner, Project, Role, User }
 import ./calendar
 import ./values { Name, Paging }
 
-pub fn add_routes(edit router: http.Router<Text>) {
+pub fn add_routes(edit router: http.Router<Bearer>) {
   router.change("POST /projects", add_project)
   router.read("GET /projects", list_projects)
   router.query("GET /projects/:project", show_project)
@@ -46,7 +46,7 @@ fn add_project(partner: Partner, edit tx: Tx, new: Details) -> Created<Project> 
     """)))
 }
 
-fn list_projects(user: SignedIn<Text>, paging: Paging) -> Page<Project> {
+fn list_projects(user: User, paging: Paging) -> Page<Project> {
   db.page<Project>(access.projects_of(user), "id", paging.page())
 }
 

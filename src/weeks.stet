@@ -4,13 +4,13 @@ import time { Date }
 import server/db { Tx }
 import server/http
 import server/verbs { Verbs }
-import ./access { Manager, Participant }
+import ./access { Bearer, Manager, Participant }
 import ./calendar
 import ./figures { Figures, Progress }
 import ./ledger
 import ./reports { Report }
 
-pub fn add_routes(edit router: http.Router<Text>) {
+pub fn add_routes(edit router: http.Router<Bearer>) {
   router.query("GET /projects/:project/progress", show_progress)
   router.query("GET /projects/:project/figures", show_figures)
   router.change("POST /projects/:project/weeks/:week/close", close_week)
