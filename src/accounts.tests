@@ -29,6 +29,13 @@ test "only partners hand out tokens, and one that's replaced or revoked stops wo
   })
 }
 
+test "the admin's token is a setting, so a request can't revoke or replace it" {
+  with_server(() => {
+    expect partner().delete("/accounts/1/token").status() == 409
+    expect partner().post("/accounts/1/token", "").text_at("code") == "admin_token"
+  })
+}
+
 // The token is revoked after the request's headers have arrived, and before its body has.
 fn call_while_revoked(person: Person, method: Str, path: Str) -> Reply {
   (reply, _) = tasks.all(
