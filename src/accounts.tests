@@ -3,6 +3,7 @@ import tasks
 import server/scenarios { Reply, anonymous, fill_in_path, served_routes, wait }
 import ./scenes {
   Person, add_person, give_rate, partner, sign_in, start_project, test_keys, with_server,
+  with_token,
 }
 
 with scenarios
@@ -33,6 +34,40 @@ test "the admin's token is a setting, so a request can't revoke or replace it" {
   with_server(() => {
     expect partner().delete("/accounts/1/token").status() == 409
     expect partner().post("/accounts/1/token", "").text_at("code") == "admin_token"
+  })
+}
+
+data Issued { to: Person, works: Bool = true }
+type AccountId = Int where 1 <= it <= 5
+data TokenChange { id: AccountId, is_replaced: Bool }
+type TokenChanges = List<TokenChange> where 8 <= it.size <= 16
+
+test "a token works exactly until a request to replace or revoke it succeeds" (
+  changes: TokenChanges,
+) {
+  with_server(() => {
+    var issued: List<Issued> = [Issued { to: Person { id: 1, api: partner() } }]
+    for role in Role.all { issued.push(Issued { to: add_person(role.name, role.name) }) }
+    boss = add_person("boss", "partner").api
+
+    for change in changes {
+      path = "/accounts/{change.id}/token"
+      reply = if change.is_replaced { boss.post(path, "") } else { boss.delete(path) }
+      if reply.status() < 300 {
+        for edit token in issued {
+          if token.to.id == change.id { token.works = false }
+        }
+
+        if change.is_replaced {
+          api = with_token("new", reply.text_at("token"))
+          issued.push(Issued { to: Person { id: change.id, api } })
+        }
+      }
+
+      for token in issued {
+        expect token.to.api.get("/projects").status() == if token.works { 200 } else { 401 }
+      }
+    }
   })
 }
 
