@@ -27,6 +27,8 @@
 - Hours for a closed week, or for before the project's first, count on the day they're logged. Voiding an entry of a closed week likewise takes its cost off on the day of voiding.
 - Hours may be dated one day ahead, for time zones, and then count today.
 - Developers see their own hours and the client's view of progress, but no rates or costs. Managers see their projects' costs.
+- The first partner's only token is `ADMIN_TOKEN`. A request to replace or revoke it gives 409, so change the setting.
+- A token that's revoked or replaced gives 401, even for a request whose body was still arriving.
 - A project that the caller isn't on gives 404, and the wrong role on their own gives 403.
 - Finished projects stay in the ranking, with their real loss and the day of their last acceptance. Of equal losses, the older project comes first. A gain is a negative loss.
 - A forecast cost rounds up to the cent. Ratios round down, and are null if they'd divide by zero. A finish date beyond the calendar is null.

@@ -1,4 +1,5 @@
 // Partners add accounts, hand out their tokens and set developers' rates.
+import error
 import json { Json }
 import sql { Row }
 import server/auth
@@ -43,8 +44,15 @@ fn set_rate(partner: Partner, edit tx: Tx, id: Int, new: NewRate) {
     """)
 }
 
+fn check_not_admin(id: Int) {
+  if id == access.admin_id {
+    fail error.conflict("That account's token is the ADMIN_TOKEN setting.", code: "admin_token")
+  }
+}
+
 // The account's last token stops working.
 fn replace_token(partner: Partner, edit tx: Tx, id: Int) -> http.Response {
+  check_not_admin(id)
   token = auth.new_token()
   tx.must_change(
     "update {access.all_accounts(partner)} set token_hash = {token.hash} where id = {id}"
@@ -53,5 +61,6 @@ fn replace_token(partner: Partner, edit tx: Tx, id: Int) -> http.Response {
 }
 
 fn revoke_token(partner: Partner, edit tx: Tx, id: Int) {
+  check_not_admin(id)
   tx.must_change("update {access.all_accounts(partner)} set token_hash = null where id = {id}")
 }

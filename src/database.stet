@@ -225,5 +225,14 @@ pub Migrations is db.Schema {
           order by change_line.change_id desc limit 1), new.accepted_on)
         """,
     ).ignorable(),
+    // So changing ADMIN_TOKEN leaves no other way into that account.
+    db.step(
+      "admin_has_no_stored_token",
+      """
+        update account set token_hash = null where id = 1;
+        alter table account add constraint admin_has_no_stored_token
+          check (id <> 1 or token_hash is null)
+        """,
+    ).ignorable(),
   ]
 }

@@ -2,8 +2,9 @@ import keys
 import sql
 import server/scenarios
 import server/test_db
+import ./main
 import ./samples { march }
-import ./scenes { line, pass_days, start_project, test_keys, with_server }
+import ./scenes { line, partner, pass_days, start_project, test_keys, with_server, with_token }
 
 with scenarios
 with Keys, keys.KeyChecks = test_keys()
@@ -124,6 +125,20 @@ test "work can't be accepted on a day before its latest terms were approved" {
     shop.agree([line(login, 100, 1, 5)])
     expect_stopped_by("accepted_after_approval", acceptance(login, by: 4, on: "2027-03-01"))
     send(acceptance(login, by: 4, on: "2027-03-02"))
+  })
+}
+
+test "a token that an older build stored for the admin stops working, and no other does" {
+  older_steps = Migrations.steps[..30]  // those before admin_has_no_stored_token
+  inserts: List<Sql> = [
+    "update account set token_hash = sha256('stale') where id = 1",
+    "insert into account (name, role, token_hash) values ('pat', 'partner', sha256('current'))",
+  ]
+
+  test_db.run(main.main, older_steps, inserts: inserts, () => {
+    expect with_token("thief", "stale").get("/accounts").status() == 401
+    expect with_token("pat", "current").get("/accounts").status() == 200
+    expect partner().get("/accounts").status() == 200
   })
 }
 
