@@ -9,6 +9,13 @@ import ./scenes { add_person, line, partner, project_body, start_project, test_k
 with scenarios
 with Keys, keys.KeyChecks = test_keys()
 
+const client_decisions: List<Text> = [
+  "/projects/:project/changes/:id/approve",
+  "/projects/:project/changes/:id/reject",
+  "/projects/:project/deliverables/:id/accept",
+  "/projects/:project/deliverables/:id/reject",
+]
+
 // Makes a project with work in every state. Its first week is closed, and its second is over.
 fn set_up_project(name: Str) -> Customer {
   job = start_project(name)
@@ -35,7 +42,8 @@ fn set_up_project(name: Str) -> Customer {
 
   // So that these lists have a second page.
   _ = partner().post("/projects", project_body("{name} again", job.manager, job.client))
-  _ = manager.put("{job.path}/developers/{add_person("{name} tester", "developer").id}", "")
+  tester = add_person("{name} tester", "developer")
+  _ = manager.put("{job.path}/developers/{tester.id}", "")
   for list in ["/projects", "{job.path}/developers"] {
     next = manager.get("{list}?limit=1").text_at("next")
     expect manager.get("{list}?after={next}").status() == 200
@@ -50,13 +58,18 @@ fn set_up_project(name: Str) -> Customer {
       (agency, "select id from change_request where status = 'approved'"),
       (agency, "select id from deliverable where status = 'accepted'"),
     ],
+    leavers: [
+      (tester.api, partner().new_request("DELETE", "{job.path}/developers/{tester.id}", "")),
+    ],
     refused: [
       (client, "/projects/:project/figures"),
       (client, "/projects/:project/hours/*"),
       (client, "/projects/:project/developers/*"),
+      (client, "POST PUT DELETE /projects/* except {client_decisions.join(" ")}"),
+      (manager, "POST /projects/:project/hours"),
       (job.developer.api, "/projects/:project/figures"),
       (job.developer.api, "POST PUT DELETE /projects/* except /projects/:project/hours/*"),
-    ],
+    ] + agency.flat_map(person => client_decisions.map(route => (person, route))),
   }
 }
 
