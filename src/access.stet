@@ -63,7 +63,7 @@ fn find_user(by: SignedIn<Bearer>, edit tx: Tx) -> User {
 
   if by.id.token_hash is some(hash) {
     _ = tx.one<Int>("select id from {Accounts.rows()} where token_hash = {hash}")
-      else fail error.new(401, code: "token_revoked")
+      else fail error.new(401, "That token has been revoked or replaced.", code: "token_revoked")
   }
 
   role = Role.all.get(by.role) else panic("sign_in gives each caller their role's number")
