@@ -174,7 +174,6 @@ fn earned_days(plan: Plan, start: Date, duration: Int) -> Days {
     if elapsed >= high { planned_value_never_falls(plan, eve + high, eve + elapsed) }
   }
 
-  proof planned_value_never_falls(plan, eve + high, eve + duration)
   (before, after) = (planned_after(plan, start, low), planned_after(plan, start, high))
   parts_per_day = (after - before).units
   Days { parts: low * parts_per_day + (earned - before).units, parts_per_day }
