@@ -1,10 +1,15 @@
 # Notes
 
 ## Open questions for the owner
+- **May a partner be able to act as a client?** Today they can. Partners hand out every token, so one can issue a client's, and then approve and accept in that client's name. Tokens that a partner issued also outlast their own. The alternative is a sign-in that the agency never sees, such as a link by email.
+- **Should closing a week store its figures?** Today they're worked out afresh from the dated facts. No request can change them, but a release that corrects a formula does. Storing them would keep what was reported, mistakes included.
 - **What is a loss?** The spec names no price. A project's approved budget is taken to be what the client pays, so its forecast loss is its forecast cost less that budget. Clients see budgets, since they approve them.
 - **How little earned value is too little?** Under 15% of the approved budget, which is a usual rule of thumb.
 - **Can part of a deliverable be accepted?** No. It earns nothing until it's accepted, and then its whole budget. So long deliverables make a project look worse while they're under way, and are best split.
 - **Who closes a week?** The project's manager or a partner, once the week is over. It can't be reopened.
+- **Which rate should late hours cost?** The rate when they're logged. So after a raise, late or re-entered hours cost more than they did. The alternative is to keep each rate with the day that it starts.
+- **Should there be a limit on time entries?** There's none but 24 hours for a day, and voided entries are kept. A million on one project add nearly a second to its figures and to the portfolio.
+- **May clients guess how busy the agency is?** Ids run in sequence across projects, so they hint at how many projects, deliverables and changes there are, though not at rates, hours or costs. Random ids would hide that.
 
 ## Rules that must always hold
 1. A deliverable never earns more than its approved budget.
