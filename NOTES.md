@@ -1,34 +1,37 @@
 # Notes
 
 ## Open questions for the owner
-- **May a partner be able to act as a client?** Today they can. Partners hand out every token, so one can issue a client's, and then approve and accept in that client's name. Tokens that a partner issued also outlast their own. The alternative is a sign-in that the agency never sees, such as a link by email.
-- **Should closing a week store its figures?** Today they're worked out afresh from the dated facts. No request can change them, but a release that corrects a formula does. Storing them would keep what was reported, mistakes included.
-- **What is a loss?** The spec names no price. A project's approved budget is taken to be what the client pays, so its forecast loss is its forecast cost less that budget. Clients see budgets, since they approve them.
-- **How little earned value is too little?** Under 15% of the approved budget, which is a usual rule of thumb.
-- **Can part of a deliverable be accepted?** No. It earns nothing until it's accepted, and then its whole budget. So long deliverables make a project look worse while they're under way, and are best split.
-- **Who closes a week?** The project's manager or a partner, once the week is over. It can't be reopened.
-- **Which rate should late hours cost?** The rate when they're logged. So after a raise, late or re-entered hours cost more than they did. The alternative is to keep each rate with the day that it starts.
-- **Should there be a limit on time entries?** There's none but 24 hours for a day, and voided entries are kept. A million on one project add nearly a second to its figures and to the portfolio.
-- **May clients guess how busy the agency is?** Ids run in sequence across projects, so they hint at how many projects, deliverables and changes there are, though not at rates, hours or costs. Random ids would hide that.
+None.
 
 ## Rules that must always hold
 1. A deliverable never earns more than its approved budget.
 2. Logging hours earns nothing. Only work that the client has accepted does.
-3. The figures for a closed week never change, whatever is approved, accepted, logged or voided later.
+3. A closed week never changes, in total or by deliverable, whatever is approved, accepted, estimated, logged or voided later. A release may add figures to a closed week, but never change one.
 4. A project with too little earned value gets no forecast, and is listed as too early to judge.
 5. Partners see every project once, with the worst forecast loss first.
 6. A client never sees rates, hours or costs, or another client's project.
-7. Only a project's own client approves its budgets and accepts its work.
+7. Only a project's own client approves its budgets and accepts its work. The limit is that partners are trusted with clients' tokens: a partner can issue one, and then act in that client's name.
+8. The deliverables' amounts add up to the project's, to the cent, and none is forecast to cost less than it already has.
+9. An estimate earns nothing, and no client or developer can learn anything of an estimate or a cost.
 
 ## Other rules
+- A loss is the forecast cost less the approved budget, which is taken to be what the client pays. Clients see budgets, since they approve them.
+- Too little earned value is none, or under 15% of the approved budget.
+- A deliverable is accepted whole. It earns nothing until then.
+- The project's manager or a partner closes a week, once it's over. It can't be reopened.
+- There's no limit on time entries but 24 hours for a day, and none on estimates.
+- Ids run in sequence across projects, so they hint at how busy the agency is.
+- Tokens that a partner issued outlast the partner's own.
 - Days are in UTC. Weeks run from Monday to Sunday, starting with the week in which the project was added.
-- A closed week is always shown as of its Sunday. A server whose clock is still before the last closed Sunday gives its reports as of that Sunday.
-- A server whose clock is behind never dates a decision, an acceptance, hours or a correction before the first open week. Nor does it date an acceptance before the approval of its terms, or a correction before its entry. It uses that later day.
+- A closed week is always shown as of its Sunday. A server whose clock is still before the last closed Sunday gives its reports as of that Sunday, with that week's forecast.
+- A server whose clock is behind never dates a decision, an acceptance, an estimate, hours or a correction before the first open week. Nor does it date an acceptance or an estimate before the approval of its terms, an estimate or a withdrawal before the one that it follows, or a correction before its entry. It uses that later day.
+- An approval or an acceptance is never dated by an estimate, since the client would see that. So on a slow clock it can end an estimate before that has counted for a day.
 - A change counts from the day of its approval, and accepted work from the day of its acceptance. Neither can be backdated or undone. If a change's schedule starts in the past, its planned value catches up on the day of approval.
 - A project has one pending change at a time. A budget of zero drops a deliverable from the plan.
 - A change that names an accepted deliverable can't be proposed or approved. Further work on it is a new deliverable.
-- Only a deliverable with an approved budget can be submitted or accepted, but hours can be logged on any.
-- Hours cost the developer's rate at the time of logging, to the nearest cent. A developer with no rate can't log any.
+- Only a deliverable with an approved budget can be submitted or accepted, but hours can be logged on any, and any that isn't accepted can be estimated.
+- An approved change ends the estimates of the deliverables that it names, even if it was proposed before them or leaves their terms as they were.
+- Hours cost the developer's rate at the time of logging, to the nearest cent, even if they're late or re-entered. A developer with no rate can't log any.
 - Hours for a closed week, or for before the project's first, count on the day they're logged. Voiding an entry of a closed week likewise takes its cost off on the day of voiding.
 - Hours may be dated one day ahead, for time zones, and then count today.
 - Developers see their own hours and the client's view of progress, but no rates or costs. Managers see their projects' costs.
