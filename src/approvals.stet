@@ -50,8 +50,18 @@ pub spec fn are_histories_of(histories: [History], approvals: [Approval]) -> Boo
     })
 }
 
+pub spec fn are_histories_by_id(histories: Map<Int, History>, approvals: [Approval]) -> Bool {
+  histories.keys() == named_in(approvals) and are_histories_of(histories.values(), approvals)
+}
+
 pub fn histories_of(approvals: [Approval]) -> List<History> {
   claim are_histories_of(result, approvals)
+
+  histories_by_id(approvals).values()
+}
+
+pub fn histories_by_id(approvals: [Approval]) -> Map<Int, History> {
+  claim are_histories_by_id(result, approvals)
 
   var found = Map<Int, History>()
   for at, approval in approvals {
@@ -66,7 +76,7 @@ pub fn histories_of(approvals: [Approval]) -> List<History> {
     history.revisions.push(approval.revision)
   }
 
-  found.values()
+  found
 }
 
 // ## The past stays as it was

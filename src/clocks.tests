@@ -73,6 +73,18 @@ test "the portfolio counts all of a closed week, on a clock that's still in it" 
   })
 }
 
+test "a clock that's behind counts the costs up to its own day, and not the rest of that week's" {
+  with_server(() => {
+    shop = start_project("shop")
+    login = shop.add_deliverable("Login")
+    move_clock(48h)
+    for day in 1..=3 { expect shop.log(login, day, hours: 1).status() == 201 }
+
+    move_clock(-24h)
+    expect shop.figures().json_at("current.actual_cost") == "100.00"
+  })
+}
+
 // ## Any writes, on any clocks
 
 type Work = Int where 0 <= it < 2

@@ -234,5 +234,18 @@ pub Migrations is db.Schema {
           check (id <> 1 or token_hash is null)
         """,
     ).ignorable(),
+    db.step(
+      "index_time_entry_by_deliverable",
+      """
+        create index concurrently if not exists time_entry_by_deliverable
+        on time_entry (project_id, deliverable_id) include (booked_on, reversed_on, cost)
+        """,
+    ),
+    // Moving an entry would change what a closed week overspent.
+    db_rules.on_update(
+      "entry_keeps_its_deliverable",
+      "time_entry",
+      "new.deliverable_id = old.deliverable_id",
+    ).ignorable(),
   ]
 }

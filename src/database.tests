@@ -46,6 +46,10 @@ test "the database itself guards closed weeks, earned budgets and the client's s
     expect_stopped_by("entry_is_kept", "delete from time_entry")
     expect_stopped_by("entry_is_only_reversed", "update time_entry set reversed_on = '2027-03-07'")
     expect_stopped_by(
+      "entry_keeps_its_deliverable",
+      "update time_entry set reversed_on = '2027-03-08', deliverable_id = {cart}",
+    )
+    expect_stopped_by(
       "booked_in_open_week",
       "insert into time_entry values (9, 1, 3, 1, '2027-03-07', 1, 50, '2027-03-07')",
     )

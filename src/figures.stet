@@ -1,10 +1,10 @@
 // A project's figures as they stood at the end of a day.
 import format
 import json { Json }
-import sql { Row }
 import time { Date }
 import ./forecast { Forecast, Stage }
-import ./plan { History, Plan, grew_after }
+import ./plan { Plan }
+import ./spending { Tally }
 import ./values { Money }
 
 type Ratio = Decimal(2)
@@ -64,67 +64,45 @@ pub fn Progress.of(plan: Plan) -> Progress {
   }
 }
 
-// The labor that was booked on one day, less what was reversed on it.
-pub data DailyCost is Row { day: Date, amount: Money }
-
-pub fn cost_by(costs: [DailyCost], day: Date) -> Money {
-  claim result.units == costs.sum(cost => if cost.day > day { 0 } else { cost.amount.units })
-
-  costs.filter(cost => cost.day <= day).sum(cost => cost.amount)
-}
-
 // What managers and partners see.
 pub data Figures {
   progress: format.Flat<Progress>,
   actual_cost: Money,
   cost_variance: Money,
   cost_index: Ratio?,
+  overspent: Money,
   forecast: Forecast?,
 }
 
 pub Figures is Json { writes_null = true }
 
-pub fn Figures.of(plan: Plan, actual_cost: Money) -> Figures {
+pub fn Figures.of(plan: Plan, tallies: [Tally]) -> Figures {
   // Hours earn nothing, since progress is the same whatever the costs are.
   claim result.progress.value == Progress.of(plan)
   claim result.progress.value.earned_value == plan.earned_value()
   claim result.progress.value.earned_value <= result.progress.value.budget
 
-  claim result.actual_cost == actual_cost and result.forecast == forecast.of(plan, actual_cost)
+  claim result.actual_cost == tallies.sum(tally => tally.actual_cost)
+  claim result.overspent == tallies.sum(tally => tally.overspent())
+  claim result.forecast == forecast.of(plan, result.actual_cost)
   claim (result.forecast is none) == (result.progress.value.stage == :too_early_to_judge)
 
   spec earned = plan.earned_value().units
-  claim result.cost_variance.units == earned - actual_cost.units
-  claim is_ratio(result.cost_index, earned, actual_cost.units)
+  claim result.cost_variance.units == earned - result.actual_cost.units
+  claim is_ratio(result.cost_index, earned, result.actual_cost.units)
 
   // The variance, the index and the forecast always agree on whether there's an overrun.
   claim if result.cost_index is some(index) { (index < 1) == (result.cost_variance < 0) }
   claim if result.forecast is some(found) { (found.loss > 0) == (result.cost_variance < 0) }
 
   progress = Progress.of(plan)
+  actual_cost = tallies.sum(tally => tally.actual_cost)
   Figures {
     progress: format.Flat(progress),
     actual_cost,
     cost_variance: progress.earned_value - actual_cost,
     cost_index: ratio(progress.earned_value, actual_cost),
+    overspent: tallies.sum(tally => tally.overspent()),
     forecast: forecast.of(plan, actual_cost),
   }
-}
-
-// No approval, acceptance or cost that's dated after a day changes that day's figures.
-pub proof fn figures_are_not_rewritten(
-  earlier: [History],
-  later: [History],
-  earlier_costs: [DailyCost],
-  later_costs: [DailyCost],
-  day: Date,
-) {
-  require grew_after(earlier, later, day)
-  require later_costs.filter(cost => cost.day <= day)
-    == earlier_costs.filter(cost => cost.day <= day)
-
-  claim Figures.of(Plan.as_of(later, day), cost_by(later_costs, day))
-    == Figures.of(Plan.as_of(earlier, day), cost_by(earlier_costs, day))
-
-  plan.plan_is_not_rewritten(earlier, later, day)
 }

@@ -1,10 +1,17 @@
 // Loads the dated facts that a project's figures are worked out from.
+import json
+import sql { Row }
 import time { Date }
 import server/db { Tx }
+import server/http
 import ./access { Manager, Participant, Project }
 import ./approvals { Approval }
-import ./figures { DailyCost }
-import ./reports { Timeline }
+import ./reports { Loaded, Timeline }
+import ./spending { Books, Cost }
+
+// For the routes that call `load`. Ten years of weekly costs for each of 500 deliverables take more
+// than the usual 250 ms.
+pub const route_options = http.Options { cpu: 3s }
 
 pub fn timeline(project: Project, today: Date) -> Timeline {
   Timeline { first_week: project.first_week, first_open_week: project.first_open_week, today }
@@ -22,13 +29,34 @@ pub fn approvals(participant: Participant, edit tx: Tx) -> List<Approval> {
     """)
 }
 
-pub fn costs(manager: Manager, edit tx: Tx) -> List<DailyCost> {
+pub fn load(manager: Manager, edit tx: Tx, today: Date) -> Loaded {
+  weeks = timeline(manager.on.project, today)
+  Loaded {
+    timeline: weeks,
+    rows: approvals(manager.on, edit tx),
+    books: books(manager, edit tx, weeks),
+  }
+}
+
+data BooksRow is Row { id: Int, name: Text, costs: json.AsText<List<Cost>> }
+
+// Every figure is as of a Sunday or of the report's own day. So this stops at that day, and gives a
+// deliverable one cost for each week, however many entries it has.
+fn books(manager: Manager, edit tx: Tx, weeks: Timeline) -> List<Books> {
   entries = access.all_entries(manager)
-  tx.all<DailyCost>("""
-    select day, sum(amount) as amount from (
-      select booked_on as day, cost as amount from {entries}
-      union all
-      select reversed_on, -cost from {entries} where reversed_on is not null) movement
-    group by day order by day
+  rows = tx.all<BooksRow>("""
+    select id, name, costs from {access.deliverables(manager.on)}
+    cross join lateral (
+      select coalesce(json_agg(weekly order by day), '[]') as costs from (
+        select max(day) as day, sum(amount) as amount from (
+          select deliverable_id, booked_on as day, cost as amount from {entries}
+          union all
+          select deliverable_id, reversed_on, -cost from {entries} where reversed_on is not null
+        ) movement
+        where deliverable_id = deliverable.id and day <= {weeks.as_of()}
+        group by (day - {weeks.first_week}::date) / 7) weekly) spent
+    order by id
     """)
+
+  rows.map(row => Books { id: row.id, name: row.name, costs: row.costs.value })
 }

@@ -9,7 +9,7 @@ import ./ranking { Ranking, Standing }
 import ./reports
 
 pub fn add_routes(edit router: http.Router<Bearer>) {
-  router.query("GET /portfolio", show_portfolio)
+  router.with(ledger.route_options, group => group.query("GET /portfolio", show_portfolio))
 }
 
 // This loads one project at a time, so it needs only as much memory as the largest does.
@@ -18,11 +18,7 @@ fn show_portfolio(partner: Partner, edit tx: Tx) -> Ranking {
   var standings = List<Standing>()
   for manager in access.manage_every_project(partner, edit tx) {
     project = manager.on.project
-    figures = reports.current_figures(
-      ledger.timeline(project, today),
-      ledger.approvals(manager.on, edit tx),
-      ledger.costs(manager, edit tx),
-    )
+    figures = reports.current_figures(ledger.load(manager, edit tx, today))
     standings.push(Standing { id: project.id.value, name: project.name, figures })
   }
 

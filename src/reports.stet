@@ -3,8 +3,9 @@ import json { Json }
 import time { Date }
 import ./approvals { Approval }
 import ./calendar
-import ./figures { DailyCost, Figures, Progress }
+import ./figures { Figures, Progress }
 import ./plan { History, Plan }
+import ./spending { Books }
 
 // A week is named by its Monday. Those before `first_open_week` are closed.
 pub data Timeline { first_week: Date, first_open_week: Date, today: Date }
@@ -43,7 +44,7 @@ spec fn lists_weeks<T: Any>(weeks: [Week<T>], timeline: Timeline) -> Bool {
 }
 
 // A closed week is over, even if this server's clock is behind that of the one that closed it.
-fn Timeline.as_of(self) -> Date {
+pub fn Timeline.as_of(self) -> Date {
   claim result == time.date_of_epoch_day(current_day(self))
 
   max(@today, calendar.days_after(@first_open_week, -1))
@@ -83,35 +84,36 @@ pub fn of_progress(timeline: Timeline, rows: [Approval]) -> Report<Progress> {
   report(timeline, day => Progress.of(Plan.as_of(histories, day)))
 }
 
-pub fn of_figures(timeline: Timeline, rows: [Approval], costs: [DailyCost]) -> Report<Figures> {
+// What a request loads about a project.
+pub data Loaded { timeline: Timeline, rows: List<Approval>, books: List<Books> }
+
+fn Loaded.figures_on(self, histories: Map<Int, History>, day: Date) -> Figures {
+  Figures.of(Plan.as_of(histories.values(), day), spending.tallies_as_of(@books, histories, day))
+}
+
+pub fn of_figures(loaded: Loaded) -> Report<Figures> {
+  spec timeline = loaded.timeline
   claim lists_weeks(result.weeks, timeline)
   claim every at, week in result.weeks {
-    week.totals == Figures.of(
-      Plan.as_of(approvals.histories_of(rows), last_day_of(timeline, at)),
-      figures.cost_by(costs, last_day_of(timeline, at)),
-    )
+    week.totals
+      == loaded.figures_on(approvals.histories_by_id(loaded.rows), last_day_of(timeline, at))
   }
 
   spec today = time.date_of_epoch_day(current_day(timeline))
-  claim result.current
-    == Figures.of(Plan.as_of(approvals.histories_of(rows), today), figures.cost_by(costs, today))
+  claim result.current == loaded.figures_on(approvals.histories_by_id(loaded.rows), today)
 
-  histories = approvals.histories_of(rows)
-  report(timeline, day => Figures.of(Plan.as_of(histories, day), figures.cost_by(costs, day)))
+  histories = approvals.histories_by_id(loaded.rows)
+  report(loaded.timeline, day => loaded.figures_on(histories, day))
 }
 
 // A report's `current`, without the work of its weeks.
-pub fn current_figures(timeline: Timeline, rows: [Approval], costs: [DailyCost]) -> Figures {
-  claim if of_figures(timeline, rows, costs) returns whole { result == whole.current }
+pub fn current_figures(loaded: Loaded) -> Figures {
+  claim if of_figures(loaded) returns whole { result == whole.current }
 
-  today = timeline.as_of()
-  Figures.of(Plan.as_of(approvals.histories_of(rows), today), figures.cost_by(costs, today))
+  loaded.figures_on(approvals.histories_by_id(loaded.rows), loaded.timeline.as_of())
 }
 
 // ## Closed weeks never change
-
-// What a request loads about a project.
-pub data Loaded { timeline: Timeline, rows: List<Approval>, costs: List<DailyCost> }
 
 // What the rules in database.stet promise about two loads of a project, one after the other. No
 // week reopens, and nothing new is dated in a week that was closed. The clocks may say anything.
@@ -120,39 +122,26 @@ pub spec fn follows(earlier: Loaded, later: Loaded) -> Bool {
   later.timeline.first_week == earlier.timeline.first_week
     and later.timeline.first_open_week >= open
     and approvals.rows_grew_from(earlier.rows, later.rows, open)
-    and later.costs.filter(cost => cost.day < open) == earlier.costs.filter(cost => cost.day < open)
-}
-
-proof fn only_closed_costs_count(costs: [DailyCost], open: Date, day: Date) {
-  require day < open
-  decreases costs.size
-
-  claim costs.filter(cost => cost.day <= day)
-    == costs.filter(cost => cost.day < open).filter(cost => cost.day <= day)
-
-  if not costs.is_empty() { only_closed_costs_count(costs[..costs.size - 1], open, day) }
+    and spending.books_grew_from(earlier.books, later.books, open)
 }
 
 proof fn closed_day_never_changes(
   earlier: Loaded,
   later: Loaded,
-  before: List<History>,
-  after: List<History>,
+  before: Map<Int, History>,
+  after: Map<Int, History>,
   day: Date,
 ) {
   require follows(earlier, later) and day < earlier.timeline.first_open_week
-  require approvals.are_histories_of(before, earlier.rows)
-  require approvals.are_histories_of(after, later.rows)
+  require approvals.are_histories_by_id(before, earlier.rows)
+  require approvals.are_histories_by_id(after, later.rows)
 
-  claim Plan.as_of(after, day) == Plan.as_of(before, day)
-  claim Figures.of(Plan.as_of(after, day), figures.cost_by(later.costs, day))
-    == Figures.of(Plan.as_of(before, day), figures.cost_by(earlier.costs, day))
+  claim Plan.as_of(after.values(), day) == Plan.as_of(before.values(), day)
+  claim later.figures_on(after, day) == earlier.figures_on(before, day)
 
   open = earlier.timeline.first_open_week
-  approvals.histories_grow(earlier.rows, later.rows, before, after, open, day)
-  plan.plan_is_not_rewritten(before, after, day)
-  only_closed_costs_count(earlier.costs, open, day)
-  only_closed_costs_count(later.costs, open, day)
+  approvals.histories_grow(earlier.rows, later.rows, before.values(), after.values(), open, day)
+  plan.plan_is_not_rewritten(before.values(), after.values(), day)
 }
 
 // A week that one report shows as closed is in the same place in every later report, with the same
@@ -167,8 +156,7 @@ pub proof fn closed_weeks_never_change(earlier: Loaded, later: Loaded, at: Size)
     }
   }
 
-  claim if of_figures(earlier.timeline, earlier.rows, earlier.costs) returns before
-      and of_figures(later.timeline, later.rows, later.costs) returns after {
+  claim if of_figures(earlier) returns before and of_figures(later) returns after {
     if at < before.weeks.size and before.weeks[at].is_closed {
       at < after.weeks.size and after.weeks[at] == before.weeks[at]
     }
@@ -180,8 +168,8 @@ pub proof fn closed_weeks_never_change(earlier: Loaded, later: Loaded, at: Size)
   closed_day_never_changes(
     earlier,
     later,
-    approvals.histories_of(earlier.rows),
-    approvals.histories_of(later.rows),
+    approvals.histories_by_id(earlier.rows),
+    approvals.histories_by_id(later.rows),
     day,
   )
 }

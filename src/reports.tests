@@ -1,13 +1,16 @@
 import ./plan { Revision }
 import ./samples { march, terms }
+import ./spending { Cost }
 
 // The first two weeks are closed.
 fn closed_weeks(today: Int) -> List<Week<Figures>> {
   timeline = Timeline { first_week: march(1), first_open_week: march(15), today: march(today) }
   revision = Revision { approved_on: march(1), terms: terms(1400, starts: 1, due: 14) }
-  rows = [Approval { deliverable_id: 1, revision, accepted_on: march(13) }]
-  costs = [DailyCost { day: march(14), amount: 500 }]
-  of_figures(timeline, rows, costs).weeks.filter(week => week.is_closed)
+  rows: List<Approval> = [Approval { deliverable_id: 1, revision, accepted_on: march(13) }]
+  books: List<Books> = [
+    Books { id: 1, name: "Login", costs: [Cost { day: march(14), amount: 500 }] },
+  ]
+  of_figures(Loaded { timeline, rows, books }).weeks.filter(week => week.is_closed)
 }
 
 test "a closed week is shown as of its Sunday, even by a server whose clock is behind" {

@@ -12,7 +12,10 @@ import ./reports { Report }
 
 pub fn add_routes(edit router: http.Router<Bearer>) {
   router.query("GET /projects/:project/progress", show_progress)
-  router.query("GET /projects/:project/figures", show_figures)
+  router.with(ledger.route_options, group => {
+    group.query("GET /projects/:project/figures", show_figures)
+  })
+
   router.change("POST /projects/:project/weeks/:week/close", close_week)
 }
 
@@ -22,9 +25,7 @@ fn show_progress(participant: Participant, edit tx: Tx) -> Report<Progress> {
 }
 
 fn show_figures(manager: Manager, edit tx: Tx) -> Report<Figures> {
-  timeline = ledger.timeline(manager.on.project, calendar.today())
-  approvals = ledger.approvals(manager.on, edit tx)
-  reports.of_figures(timeline, approvals, ledger.costs(manager, edit tx))
+  reports.of_figures(ledger.load(manager, edit tx, calendar.today()))
 }
 
 // This also closes any earlier weeks that are still open.

@@ -32,7 +32,7 @@ test "half the budget is gone with a quarter of the work done, which the client 
       + `"schedule_index":0.50,"due_on":"2027-04-09"`
     expect shown.json_at("current")
       == progress
-        + `,"actual_cost":500.00,"cost_variance":-250.00,"cost_index":0.50,`
+        + `,"actual_cost":500.00,"cost_variance":-250.00,"cost_index":0.50,"overspent":250.00,`
         + `"forecast":{"final_cost":2000.00,"loss":1000.00,"finish_on":"2027-05-19"}}`
     for person in [shop.client, shop.developer] {
       expect person.api.get("{shop.path}/progress").json_at("current") == progress + `}`
@@ -55,6 +55,19 @@ test "hours, submissions and proposals earn nothing, and don't show in the clien
     expect by_week(shown, "earned_value") == "0.00" and by_week(shown, "actual_cost") == "1200.00"
     expect shown.text_at("current.stage") == "too_early_to_judge"
     expect shown.json_at("current.forecast") == "null"
+  })
+}
+
+test "what's overspent on one deliverable isn't offset by what's left on another" {
+  with_server(() => {
+    shop = start_project("shop")
+    (login, _) = (shop.plan(250, 1, 10), shop.plan(9000, 1, 10))
+    mistake = shop.log(login, day: 1, hours: 8).int_at("id")
+    pass_days(7)
+    _ = shop.log(shop.add_deliverable("Extras"), day: 8, hours: 1)
+    pass_days(7)
+    expect shop.close_week(8).status() == 204 and shop.void(mistake).status() == 204
+    expect by_week(shop.figures(), "overspent") == "150.00 200.00 50.00"
   })
 }
 
