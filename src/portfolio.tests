@@ -38,3 +38,15 @@ test "the worst loss comes first, and projects that are too early are listed apa
     }
   })
 }
+
+test "of those too early to judge, the most overspent comes first, and then the oldest" {
+  with_server(() => {
+    add_project("careful", earned: 100, hours: 1)
+    add_project("slipping", earned: 100, hours: 3)
+    add_project("burning", earned: 100, hours: 20)
+    add_project("tied", earned: 50, hours: 2)
+    add_project("exact", earned: 100, hours: 2)
+    expect column(partner().get("/portfolio"), "too_early_to_judge", "name")
+      == ["burning", "slipping", "tied", "careful", "exact"]
+  })
+}

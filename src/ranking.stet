@@ -1,4 +1,4 @@
-// Puts projects in order of forecast loss.
+// Puts projects in order of forecast loss, and those with no forecast in order of overspending.
 import format
 import json { Json }
 import ./figures { Figures }
@@ -10,7 +10,7 @@ pub data Ranked is Json { forecast_loss: Money, project: format.Flat<Standing> }
 
 pub data Ranking is Json { ranked: List<Ranked>, too_early_to_judge: List<Standing> }
 
-// Projects with the same loss stay in the order given.
+// Projects that tie stay in the order given.
 pub fn rank(projects: [Standing]) -> Ranking {
   claim every at in 1..result.ranked.size {
     result.ranked[at - 1].forecast_loss >= result.ranked[at].forecast_loss
@@ -20,7 +20,14 @@ pub fn rank(projects: [Standing]) -> Ranking {
     entry.project.value.figures.forecast is some(forecast) and entry.forecast_loss == forecast.loss
   }
 
-  claim result.too_early_to_judge == projects.filter(project => project.figures.forecast is none)
+  claim is_permutation(
+    result.too_early_to_judge,
+    projects.filter(project => project.figures.forecast is none),
+  )
+  claim every at in 1..result.too_early_to_judge.size {
+    result.too_early_to_judge[at - 1].figures.overspent
+      >= result.too_early_to_judge[at].figures.overspent
+  }
 
   // No project drops out of sight, or is listed twice.
   claim result.ranked.size + result.too_early_to_judge.size == projects.size
@@ -32,7 +39,9 @@ pub fn rank(projects: [Standing]) -> Ranking {
     ranked: projects
       .filter_map(project => project.with_loss())
       .sorted_by(entry => -entry.forecast_loss.units),
-    too_early_to_judge: projects.filter(project => project.figures.forecast is none),
+    too_early_to_judge: projects
+      .filter(project => project.figures.forecast is none)
+      .sorted_by(project => -project.figures.overspent.units),
   }
 }
 
