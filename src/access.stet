@@ -199,14 +199,18 @@ pub Projects is row_ids.Table {
 }
 
 // A week is named by its Monday. Those before `first_open_week` are closed.
-pub data Project is Json, Row {
+pub data Project is Row {
   id: Id<Projects>,
   name: Text,
   manager_id: Int,
   client_id: Int,
   first_week: Date,
   first_open_week: Date,
+  by_deliverable_from: Date?,  // the first week that was closed with a forecast by deliverable
 }
+
+pub Project is Json { skip by_deliverable_from }
+pub Project is row_ids.Searchable
 
 pub type Assignments {}
 Assignments is tables.Shared { name = "assignment" }

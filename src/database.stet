@@ -247,5 +247,18 @@ pub Migrations is db.Schema {
       "time_entry",
       "new.deliverable_id = old.deliverable_id",
     ).ignorable(),
+    // Closing a week sets this, and the migration doesn't, since an older build may still be
+    // serving and close one more. Such a build mustn't start again: it gives every week the old
+    // forecast.
+    db.step("add_by_deliverable_from", "alter table project add by_deliverable_from date")
+      .block_rollback(),
+    db_rules.on_update(
+      "closed_week_keeps_its_method",
+      "project",
+      """
+        new.by_deliverable_from is not distinct from old.by_deliverable_from
+        or (old.by_deliverable_from is null and new.by_deliverable_from = old.first_open_week)
+        """,
+    ),
   ]
 }

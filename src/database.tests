@@ -37,6 +37,13 @@ test "the database itself guards closed weeks, earned budgets and the client's s
     expect shop.close_week(1).status() == 204
 
     expect_stopped_by("closed_week_stays_closed", "update project set first_open_week = first_week")
+    for day in [none, some(march(8))] {
+      expect_stopped_by(
+        "closed_week_keeps_its_method",
+        "update project set by_deliverable_from = {day}",
+      )
+    }
+
     expect_stopped_by("line_is_final", "update change_line set budget = 5")
     expect_stopped_by("line_is_kept", "delete from change_line")
     expect_stopped_by(

@@ -2,7 +2,7 @@
 import format
 import json { Json }
 import time { Date }
-import ./forecast { Forecast, Stage }
+import ./forecast { Forecast, Method, Stage }
 import ./plan { Plan }
 import ./spending { Tally }
 import ./values { Money }
@@ -76,7 +76,7 @@ pub data Figures {
 
 pub Figures is Json { writes_null = true }
 
-pub fn Figures.of(plan: Plan, tallies: [Tally]) -> Figures {
+pub fn Figures.of(plan: Plan, tallies: [Tally], method: Method) -> Figures {
   // Hours earn nothing, since progress is the same whatever the costs are.
   claim result.progress.value == Progress.of(plan)
   claim result.progress.value.earned_value == plan.earned_value()
@@ -84,16 +84,18 @@ pub fn Figures.of(plan: Plan, tallies: [Tally]) -> Figures {
 
   claim result.actual_cost == tallies.sum(tally => tally.actual_cost)
   claim result.overspent == tallies.sum(tally => tally.overspent())
-  claim result.forecast == forecast.of(plan, result.actual_cost)
+  claim result.forecast == forecast.of(plan, tallies, method)
   claim (result.forecast is none) == (result.progress.value.stage == :too_early_to_judge)
 
   spec earned = plan.earned_value().units
   claim result.cost_variance.units == earned - result.actual_cost.units
   claim is_ratio(result.cost_index, earned, result.actual_cost.units)
 
-  // The variance, the index and the forecast always agree on whether there's an overrun.
+  // The variance, the index and an old week's forecast always agree on whether there's an overrun.
   claim if result.cost_index is some(index) { (index < 1) == (result.cost_variance < 0) }
-  claim if result.forecast is some(found) { (found.loss > 0) == (result.cost_variance < 0) }
+  claim if method == :whole_project and result.forecast is some(found) {
+    (found.loss > 0) == (result.cost_variance < 0)
+  }
 
   progress = Progress.of(plan)
   actual_cost = tallies.sum(tally => tally.actual_cost)
@@ -103,6 +105,6 @@ pub fn Figures.of(plan: Plan, tallies: [Tally]) -> Figures {
     cost_variance: progress.earned_value - actual_cost,
     cost_index: ratio(progress.earned_value, actual_cost),
     overspent: tallies.sum(tally => tally.overspent()),
-    forecast: forecast.of(plan, actual_cost),
+    forecast: forecast.of(plan, tallies, method),
   }
 }

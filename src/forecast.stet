@@ -3,6 +3,7 @@ import json { Json }
 import time { Date }
 import ./calendar
 import ./plan { Plan, planned_on, planned_value_never_falls }
+import ./spending { Tally }
 import ./values { Money }
 
 const least_percent_to_judge = 15
@@ -29,7 +30,75 @@ pub data Forecast {
 
 pub Forecast is Json { writes_null = true }
 
-pub fn of(plan: Plan, actual_cost: Money) -> Forecast? {
+// A release never changes a closed week, and no figure is stored. So to change a formula, add a
+// method, and leave the old ones for the weeks that were closed under them.
+pub type Method = whole_project | by_deliverable
+
+pub fn of(plan: Plan, tallies: [Tally], method: Method) -> Forecast? {
+  claim (result is none) == (stage(plan) == :too_early_to_judge)
+
+  match method {
+    :whole_project => of_whole_project(plan, tallies.sum(tally => tally.actual_cost))
+    :by_deliverable => by_deliverable(plan, tallies)
+  }
+}
+
+// What a project's accepted deliverables have cost, and what they earned.
+pub data TrackRecord { cost: Money, earned: Money } where @earned > 0
+
+// Returns none if it's too early to judge.
+pub fn TrackRecord.of(plan: Plan, tallies: [Tally]) -> TrackRecord? {
+  spec earned = plan.earned_value().units
+  claim (result is none) == (earned == 0 or earned * 100 < plan.budget().units * 15)
+  claim if result is some(record) {
+    record.earned.units == earned
+      and record.cost.units
+        == tallies.sum(tally => if tally.is_accepted { tally.actual_cost.units } else { 0 })
+  }
+
+  if stage(plan) == :too_early_to_judge { return none }
+  cost = tallies.sum(tally => if tally.is_accepted { tally.actual_cost } else { 0 })
+  TrackRecord { cost, earned: plan.earned_value() }
+}
+
+// Unfinished work is expected to overrun as the accepted work did, but not to save as that did.
+pub fn TrackRecord.final_cost(self, tally: Tally) -> Money {
+  spec at_this_rate = (tally.budget.units * @cost.units).ceil_div(@earned.units)
+  claim if tally.is_accepted {
+    result == tally.actual_cost
+  } else {
+    result.units == max(max(tally.actual_cost.units, tally.budget.units), at_this_rate)
+  }
+
+  // It never forgets money that's been spent, or takes spending within a budget for an overrun.
+  claim result >= tally.actual_cost
+  claim if @cost <= @earned and tally.actual_cost <= tally.budget { result <= tally.budget }
+
+  if tally.is_accepted { return tally.actual_cost }
+  scaled = @cost.mul_div_decimal(Money(tally.budget), @earned, :up)
+    else panic("with 15% earned, that's under seven times the cost so far")
+  max(max(tally.actual_cost, tally.budget), scaled)
+}
+
+fn by_deliverable(plan: Plan, tallies: [Tally]) -> Forecast? {
+  claim (result is none) == (TrackRecord.of(plan, tallies) is none)
+  claim if result is some(found) and TrackRecord.of(plan, tallies) is some(record) {
+    found.final_cost == tallies.sum(tally => record.final_cost(tally))
+      and found.loss.units == found.final_cost.units - plan.budget().units
+      and found.finish_on == finish_on(plan)
+  }
+
+  claim if result is some(found) {
+    found.final_cost.units >= tallies.sum(tally => tally.actual_cost.units)
+  }
+
+  record = try TrackRecord.of(plan, tallies)
+  final_cost = tallies.sum(tally => record.final_cost(tally))
+  Forecast { final_cost, loss: final_cost - plan.budget(), finish_on: finish_on(plan) }
+}
+
+// This takes money that's spent on unfinished work for an overrun. It's only for old weeks.
+fn of_whole_project(plan: Plan, actual_cost: Money) -> Forecast? {
   require actual_cost >= 0
 
   spec earned = plan.earned_value().units

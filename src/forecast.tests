@@ -13,20 +13,37 @@ fn open(budget: Budget, starts: Int, due: Int) -> Item {
 fn on_day(day: Int, items: [Item]) -> Plan { Plan { day: march(day), items: copy items } }
 
 test "half the budget spent on a quarter of the work doubles the cost" {
-  expect of(on_day(20, [accepted(250, 1, 10), open(750, 11, 40)]), 500)
+  expect of_whole_project(on_day(20, [accepted(250, 1, 10), open(750, 11, 40)]), 500)
     == Forecast { final_cost: 2000, loss: 1000, finish_on: march(80) }
 }
 
 test "a forecast starts at exactly 15% earned" {
-  expect of(on_day(9, []), 500) is none
-  expect of(on_day(9, [accepted(149.99, 1, 5), open(850.01, 6, 9)]), 500) is none
-  expect of(on_day(9, [accepted(150, 1, 5), open(850, 6, 9)]), 500)?.final_cost == 3333.34
+  expect of_whole_project(on_day(9, []), 500) is none
+  expect of_whole_project(on_day(9, [accepted(149.99, 1, 5), open(850.01, 6, 9)]), 500) is none
+  expect of_whole_project(on_day(9, [accepted(150, 1, 5), open(850, 6, 9)]), 500)?.final_cost
+    == 3333.34
 }
 
 test "a finished project shows its real cost and its last acceptance" {
   plan = on_day(50, [accepted(100, 1, 12), accepted(100, 1, 9), open(0, 1, 99)])
   expect stage(plan) == :finished
-  expect of(plan, 150) == Forecast { final_cost: 150, loss: -50, finish_on: march(12) }
+  expect of_whole_project(plan, 150)
+    == Forecast { final_cost: 150, loss: -50, finish_on: march(12) }
+}
+
+fn final_costs(first_cost: Money) -> (List<Money>, Money, Money) {
+  plan = on_day(9, [accepted(300, 1, 5), open(100, 6, 9), open(100, 6, 9)])
+  first = Tally { id: 1, name: "Login", budget: 300, is_accepted: true, actual_cost: first_cost }
+  second = Tally { id: 2, name: "Cart", budget: 100, is_accepted: false, actual_cost: 0 }
+  tallies: List<Tally> = [first, second, Tally { ..second, id: 3 }]
+  record = TrackRecord.of(plan, tallies) else panic("60% is earned")
+  whole = by_deliverable(plan, tallies) else panic("60% is earned")
+  (tallies.map(tally => record.final_cost(tally)), whole.final_cost, whole.loss)
+}
+
+test "an overrun carries over to each unfinished deliverable, rounded up, and a saving doesn't" {
+  expect final_costs(first_cost: 400) == ([400, 133.34, 133.34], 666.68, 166.68)
+  expect final_costs(first_cost: 200) == ([200, 100, 100], 400, -100)
 }
 
 test "the finish follows the pace, and keeps slipping after the due date" {
@@ -57,8 +74,10 @@ test "if a third of one day's work took 10 days, a plan of 100 days takes 3000" 
 }
 
 test "a finish beyond the calendar has no date, but still has a cost" {
-  expect of(on_day(20_000, [accepted(20, 1, 1), open(79, 1, 1), open(1, 1, 25_000)]), 40)
-    == Forecast { final_cost: 200, loss: 100, finish_on: none }
+  expect of_whole_project(
+    on_day(20_000, [accepted(20, 1, 1), open(79, 1, 1), open(1, 1, 25_000)]),
+    40,
+  ) == Forecast { final_cost: 200, loss: 100, finish_on: none }
 }
 
 test "the longest plan, with nearly the largest budget on its last day, has a finish" {

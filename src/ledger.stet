@@ -14,7 +14,12 @@ import ./spending { Books, Cost }
 pub const route_options = http.Options { cpu: 3s }
 
 pub fn timeline(project: Project, today: Date) -> Timeline {
-  Timeline { first_week: project.first_week, first_open_week: project.first_open_week, today }
+  Timeline {
+    first_week: project.first_week,
+    by_deliverable_from: project.by_deliverable_from else project.first_open_week,
+    first_open_week: project.first_open_week,
+    today,
+  }
 }
 
 pub fn approvals(participant: Participant, edit tx: Tx) -> List<Approval> {

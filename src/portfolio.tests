@@ -30,7 +30,7 @@ test "the worst loss comes first, and projects that are too early are listed apa
 
     shown = partner().get("/portfolio")
     expect column(shown, "ranked", "name") == ["burning", "tied", "done", "thrifty"]
-    expect column(shown, "ranked", "forecast_loss") == ["1000.00", "1000.00", "100.00", "-500.00"]
+    expect column(shown, "ranked", "forecast_loss") == ["1000.00", "1000.00", "100.00", "-250.00"]
     expect column(shown, "too_early_to_judge", "name") == ["young", "empty"]
     expect shown.json_at("too_early_to_judge.0.figures.forecast") == "null"
     for person in [empty.manager, empty.developer, empty.client] {

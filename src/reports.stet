@@ -4,11 +4,18 @@ import time { Date }
 import ./approvals { Approval }
 import ./calendar
 import ./figures { Figures, Progress }
+import ./forecast { Method }
 import ./plan { History, Plan }
 import ./spending { Books }
 
-// A week is named by its Monday. Those before `first_open_week` are closed.
-pub data Timeline { first_week: Date, first_open_week: Date, today: Date }
+// A week is named by its Monday. Those before `first_open_week` are closed, and those before
+// `by_deliverable_from` were closed by a build that forecast the project as a whole.
+pub data Timeline {
+  first_week: Date,
+  by_deliverable_from: Date,
+  first_open_week: Date,
+  today: Date,
+}
 
 pub data Week<T> { week: Date, is_closed: Bool, totals: T }
 pub Week<T: Json> is Json
@@ -50,6 +57,10 @@ pub fn Timeline.as_of(self) -> Date {
   max(@today, calendar.days_after(@first_open_week, -1))
 }
 
+fn Timeline.method_on(self, day: Date) -> Method {
+  if day < @by_deliverable_from { :whole_project } else { :by_deliverable }
+}
+
 fn report<T: Owned>(timeline: Timeline, totals_on: fn(Date) -> T) -> Report<T> {
   claim lists_weeks(result.weeks, timeline)
   claim every at, week in result.weeks {
@@ -88,7 +99,11 @@ pub fn of_progress(timeline: Timeline, rows: [Approval]) -> Report<Progress> {
 pub data Loaded { timeline: Timeline, rows: List<Approval>, books: List<Books> }
 
 fn Loaded.figures_on(self, histories: Map<Int, History>, day: Date) -> Figures {
-  Figures.of(Plan.as_of(histories.values(), day), spending.tallies_as_of(@books, histories, day))
+  Figures.of(
+    Plan.as_of(histories.values(), day),
+    spending.tallies_as_of(@books, histories, day),
+    @timeline.method_on(day),
+  )
 }
 
 pub fn of_figures(loaded: Loaded) -> Report<Figures> {
@@ -121,6 +136,7 @@ pub spec fn follows(earlier: Loaded, later: Loaded) -> Bool {
   open = earlier.timeline.first_open_week
   later.timeline.first_week == earlier.timeline.first_week
     and later.timeline.first_open_week >= open
+    and min(later.timeline.by_deliverable_from, open) == earlier.timeline.by_deliverable_from
     and approvals.rows_grew_from(earlier.rows, later.rows, open)
     and spending.books_grew_from(earlier.books, later.books, open)
 }

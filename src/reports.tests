@@ -4,7 +4,13 @@ import ./spending { Cost }
 
 // The first two weeks are closed.
 fn closed_weeks(today: Int) -> List<Week<Figures>> {
-  timeline = Timeline { first_week: march(1), first_open_week: march(15), today: march(today) }
+  timeline = Timeline {
+    first_week: march(1),
+    by_deliverable_from: march(8),
+    first_open_week: march(15),
+    today: march(today),
+  }
+
   revision = Revision { approved_on: march(1), terms: terms(1400, starts: 1, due: 14) }
   rows: List<Approval> = [Approval { deliverable_id: 1, revision, accepted_on: march(13) }]
   books: List<Books> = [

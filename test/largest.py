@@ -84,7 +84,7 @@ def read_back(project, client):
     assert call(client, "GET", f"{project}/deliverables")["items"][0]["budget"] == BUDGET
 
     forecast = call(ADMIN, "GET", f"{project}/figures")["current"]["forecast"]
-    assert forecast["final_cost"] == 2 * 24 * RATE, forecast
+    assert forecast["final_cost"] == 24 * RATE + BUDGET * DELIVERABLES // 2, forecast
     assert call(ADMIN, "GET", "/portfolio")["ranked"][0]["forecast_loss"] == forecast["loss"]
 
 

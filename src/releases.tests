@@ -1,0 +1,75 @@
+// A release may add figures to a closed week, but never change one. None is stored, so these tests
+// hold each forecast's closed weeks to what they showed. Only ever add to what they expect.
+import keys
+import sql
+import server/db { Schema }
+import server/scenarios
+import server/test_db
+import ./database
+import ./main
+import ./scenes { partner, pass_days, test_keys }
+
+with scenarios
+with Keys, keys.KeyChecks = test_keys()
+
+// Login has cost its 1000 and is accepted. Cart has cost 2000 of 3000, and Search none of 2000.
+const old_rows: List<Sql> = [
+  "insert into project values (1, 'Shop', 1, 1, '2027-02-15', '2027-02-15')",
+  "insert into deliverable (project_id, name) values (1, 'Login'), (1, 'Cart'), (1, 'Search')",
+  "insert into change_request values (1, 1, 'First plan', 'pending', 1, '2027-02-15')",
+  """
+    insert into change_line values
+      (1, 1, 1, 1000, '2027-02-15', '2027-02-21'),
+      (1, 1, 2, 3000, '2027-02-22', '2027-03-14'),
+      (1, 1, 3, 2000, '2027-03-15', '2027-03-28')
+    """,
+  "update change_request set status = 'approved', decided_by = 1, decided_on = '2027-02-15'",
+  """
+    insert into time_entry values
+      (1, 1, 1, 1, '2027-02-15', 10, 1000, '2027-02-15'),
+      (2, 1, 1, 2, '2027-02-16', 20, 2000, '2027-02-16')
+    """,
+  """
+    update deliverable set status = 'accepted', accepted_by = 1, accepted_on = '2027-02-17'
+    where id = 1
+    """,
+  "update project set first_open_week = '2027-02-22'",
+]
+
+// The older build has closed the project's first week. Its second is over, but still open.
+fn after_upgrade(scene: fn()) {
+  older_steps = database.Migrations.steps[..31]  // those up to admin_has_no_stored_token
+  test_db.run(main.main, older_steps, inserts: old_rows, scene)
+}
+
+const first_week: Text = `{"as_of":"2027-02-21","stage":"under_way","budget":6000.00,`
+  + `"planned_value":1000.00,"earned_value":1000.00,"percent_complete":16.66,`
+  + `"schedule_variance":0.00,"schedule_index":1.00,"due_on":"2027-03-28","actual_cost":3000.00,`
+  + `"cost_variance":-2000.00,"cost_index":0.33,"overspent":0.00,`
+  + `"forecast":{"final_cost":18000.00,"loss":12000.00,"finish_on":"2027-03-28"}}`
+
+const second_week: Text = `{"as_of":"2027-02-28","stage":"under_way","budget":6000.00,`
+  + `"planned_value":2000.00,"earned_value":1000.00,"percent_complete":16.66,`
+  + `"schedule_variance":-1000.00,"schedule_index":0.50,"due_on":"2027-03-28",`
+  + `"actual_cost":3000.00,"cost_variance":-2000.00,"cost_index":0.33,"overspent":0.00,`
+  + `"forecast":{"final_cost":6000.00,"loss":0.00,"finish_on":"2027-05-09"}}`
+
+fn expect_both_weeks() {
+  shown = partner().get("/projects/1/figures")
+  expect shown.json_at("weeks.0.totals") == first_week
+  expect shown.json_at("weeks.1.totals") == second_week
+  expect shown.json_at("current.forecast.final_cost") == "6000.00"
+}
+
+test "a week that an older build closed keeps its forecast, and later weeks get the new one" {
+  after_upgrade(() => {
+    expect_both_weeks()
+    for week in ["2027-02-15", "2027-02-22", "2027-03-01"] {
+      expect partner().post("/projects/1/weeks/{week}/close", "").status() == 204
+      pass_days(7)  // This restarts the server.
+      expect_both_weeks()
+    }
+
+    expect not partner().get("/projects/1").contains("by_deliverable_from")
+  })
+}
