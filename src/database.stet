@@ -260,5 +260,7 @@ pub Migrations is db.Schema {
         or (old.by_deliverable_from is null and new.by_deliverable_from = old.first_open_week)
         """,
     ),
+    // A closed week's breakdown shows the name.
+    db_rules.on_update("deliverable_keeps_its_name", "deliverable", "new.name = old.name"),
   ]
 }

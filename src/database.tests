@@ -44,6 +44,10 @@ test "the database itself guards closed weeks, earned budgets and the client's s
       )
     }
 
+    expect_stopped_by(
+      "deliverable_keeps_its_name",
+      "update deliverable set name = 'Bag' where id = {cart}",
+    )
     expect_stopped_by("line_is_final", "update change_line set budget = 5")
     expect_stopped_by("line_is_kept", "delete from change_line")
     expect_stopped_by(

@@ -31,6 +31,7 @@ fn set_up_project(name: Str) -> Customer {
   move_clock(24h * 14)
   first_week = manager.get(job.path).text_at("first_week")
   expect manager.post("{job.path}/weeks/{first_week}/close", "").status() == 204
+  expect manager.get("{job.path}/weeks/{first_week}/costs").status() == 200
   _ = job.log(work[1], day: 1, hours: 1)
   _ = client.post("{job.path}/deliverables/{work[2]}/reject", `{"feedback":"Too slow"}`)
   for (person, answer) in [(client, "reject"), (manager, "withdraw")] {
@@ -63,11 +64,15 @@ fn set_up_project(name: Str) -> Customer {
     ],
     refused: [
       (client, "/projects/:project/figures"),
+      (client, "/projects/:project/costs"),
+      (client, "/projects/:project/weeks/*"),
       (client, "/projects/:project/hours/*"),
       (client, "/projects/:project/developers/*"),
       (client, "POST PUT DELETE /projects/* except {client_decisions.join(" ")}"),
       (manager, "POST /projects/:project/hours"),
       (job.developer.api, "/projects/:project/figures"),
+      (job.developer.api, "/projects/:project/costs"),
+      (job.developer.api, "/projects/:project/weeks/*"),
       (job.developer.api, "POST PUT DELETE /projects/* except /projects/:project/hours/*"),
     ] + agency.flat_map(person => client_decisions.map(route => (person, route))),
   }

@@ -54,7 +54,29 @@ const second_week: Text = `{"as_of":"2027-02-28","stage":"under_way","budget":60
   + `"actual_cost":3000.00,"cost_variance":-2000.00,"cost_index":0.33,"overspent":0.00,`
   + `"forecast":{"final_cost":6000.00,"loss":0.00,"finish_on":"2027-05-09"}}`
 
+fn deliverables(forecasts: [Str]) -> Text {
+  `[{"id":1,"name":"Login","budget":1000.00,"earned_value":1000.00,"actual_cost":1000.00,`
+    + `"overspent":0.00,"forecast":`
+    + forecasts[0]
+    + `},{"id":2,"name":"Cart","budget":3000.00,"earned_value":0.00,"actual_cost":2000.00,`
+    + `"overspent":0.00,"forecast":`
+    + forecasts[1]
+    + `},{"id":3,"name":"Search","budget":2000.00,"earned_value":0.00,"actual_cost":0.00,`
+    + `"overspent":0.00,"forecast":`
+    + forecasts[2]
+    + `}]`
+}
+
 fn expect_both_weeks() {
+  expect partner().get("/projects/1/weeks/2027-02-15/costs").json_at("deliverables")
+    == deliverables(["null", "null", "null"])
+  expect partner().get("/projects/1/weeks/2027-02-22/costs").json_at("deliverables")
+    == deliverables([
+      `{"final_cost":1000.00,"loss":0.00}`,
+      `{"final_cost":3000.00,"loss":0.00}`,
+      `{"final_cost":2000.00,"loss":0.00}`,
+    ])
+
   shown = partner().get("/projects/1/figures")
   expect shown.json_at("weeks.0.totals") == first_week
   expect shown.json_at("weeks.1.totals") == second_week

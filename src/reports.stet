@@ -2,6 +2,7 @@
 import json { Json }
 import time { Date }
 import ./approvals { Approval }
+import ./breakdown { Breakdown }
 import ./calendar
 import ./figures { Figures, Progress }
 import ./forecast { Method }
@@ -126,6 +127,26 @@ pub fn current_figures(loaded: Loaded) -> Figures {
   claim if of_figures(loaded) returns whole { result == whole.current }
 
   loaded.figures_on(approvals.histories_by_id(loaded.rows), loaded.timeline.as_of())
+}
+
+fn Loaded.breakdown_on(self, histories: Map<Int, History>, day: Date) -> Breakdown {
+  Breakdown.of(
+    Plan.as_of(histories.values(), day),
+    spending.tallies_as_of(@books, histories, day),
+    @timeline.method_on(day),
+  )
+}
+
+pub fn current_breakdown(loaded: Loaded) -> Breakdown {
+  loaded.breakdown_on(approvals.histories_by_id(loaded.rows), loaded.timeline.as_of())
+}
+
+// Returns none if the report has no week that begins on this Monday.
+pub fn breakdown_of_week(loaded: Loaded, monday: Date) -> Breakdown? {
+  today = loaded.timeline.as_of()
+  if monday < loaded.timeline.first_week or monday > today { return none }
+  day = min(calendar.days_after(monday, 6), today)
+  loaded.breakdown_on(approvals.histories_by_id(loaded.rows), day)
 }
 
 // ## Closed weeks never change

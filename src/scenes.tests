@@ -121,6 +121,12 @@ pub fn Job.void(self, entry_id: Int) -> Reply {
 
 pub fn Job.figures(self) -> Reply { @manager.api.get("{@path}/figures") }
 
+pub fn Job.costs(self) -> Reply { @manager.api.get("{@path}/costs") }
+
+pub fn Job.costs_of_week(self, monday: Int) -> Reply {
+  @manager.api.get("{@path}/weeks/{march(monday)}/costs")
+}
+
 // Time passes quickest while the server is off.
 pub fn pass_days(days: Int) {
   kill()
