@@ -314,3 +314,12 @@ fn entries_of(participant: Participant) -> sql.Writable<TimeEntries, sql.Everyon
   if participant.role is :manager | :partner { return rows }
   rows.restrict_to("developer_id = {participant.account_id}")
 }
+
+// ## Estimates
+
+pub type Estimates {}
+Estimates is tables.Shared { name = "estimate" }
+
+pub fn estimates(manager: Manager) -> sql.Writable<Estimates, sql.Everyone> {
+  Estimates.rows().restrict_to("project_id = {manager.on.project.id}")
+}

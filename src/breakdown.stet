@@ -4,7 +4,7 @@ import time { Date }
 import ./forecast { Method, TrackRecord }
 import ./plan { Plan }
 import ./spending { Tally }
-import ./values { Money }
+import ./values { EstimatedCost, Money }
 
 pub data Outlook is Json { final_cost: Money, loss: Money }
 
@@ -15,6 +15,7 @@ pub data Line {
   earned_value: Money,
   actual_cost: Money,
   overspent: Money,
+  estimate: EstimatedCost?,
   forecast: Outlook?,
 }
 
@@ -29,6 +30,7 @@ fn Line.of(tally: Tally, record: TrackRecord?) -> Line {
     earned_value: if tally.is_accepted { tally.budget } else { 0 },
     actual_cost: tally.actual_cost,
     overspent: tally.overspent(),
+    estimate: tally.estimate,
     forecast: final_cost.map(cost => Outlook { final_cost: cost, loss: cost - tally.budget }),
   }
 }

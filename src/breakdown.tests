@@ -66,6 +66,110 @@ test "the deliverable with the worst loss comes first" {
   })
 }
 
+fn seen_by_client(shop: Job) -> List<Text> {
+  ["progress", "deliverables"].map(page => shop.client.api.get("{shop.path}/{page}").body)
+}
+
+test "an estimate sets the final cost, but never below the cost so far, and the client sees nothing" {
+  with_server(() => {
+    shop = on_budget()
+    _ = overspend(shop)
+    seen = seen_by_client(shop)
+
+    expect shop.estimate(cart, 3500).status() == 204 and shop.estimate(search, 1800).status() == 204
+    expect listed(shop.costs(), ["estimate", "forecast.final_cost", "forecast.loss"]) == [
+      "Cart 3500 4000 1000",
+      "Extras null 300 300",
+      "Login null 1200 200",
+      "Search 1800 1800 -200",
+    ]
+    expect totals(shop) == "5500 7300 1300 1500"
+    expect shop.estimate(cart, 5000).status() == 204 and totals(shop) == "5500 8300 2300 1500"
+    for _ in 0..2 {
+      expect shop.withdraw_estimate(search).status() == 204
+      expect totals(shop) == "5500 8900 2900 1500"
+    }
+
+    expect seen_by_client(shop) == seen
+  })
+}
+
+test "an estimate is in range, and for an unaccepted deliverable of this project" {
+  with_server(() => {
+    shop = on_budget()
+    expect shop.estimate(login, 5).status() == 409 and shop.withdraw_estimate(login).status() == 409
+    foreign = start_project("game").add_deliverable("Level")
+    expect shop.estimate(foreign, 5).status() == 404
+    expect shop.withdraw_estimate(foreign).status() == 404
+    for body in [`{}`, `{"final_cost":null}`, `{"final_cost":0.001}`] {
+      expect partner().put("{shop.path}/deliverables/{cart}/estimate", body).status() == 400
+    }
+
+    expect [-1, 1_000_000_001, 1_000_000_000].map(cost => shop.estimate(cart, cost).status())
+      == [400, 400, 204]
+    expect shop.estimate(shop.add_deliverable("Idea"), 0).status() == 204
+    expect listed(shop.costs(), ["estimate"])
+      == ["Cart 1000000000", "Login null", "Search null", "Idea 0"]
+  })
+}
+
+test "an approved change ends an estimate, and a closed week keeps it" {
+  with_server(() => {
+    shop = on_budget()
+    extra_hours = overspend(shop)
+    _ = shop.estimate(cart, 5000)
+    pass_days(7)
+    expect shop.close_week(1).status() == 204
+    closed = shop.costs_of_week(1)
+
+    shop.agree([line(cart, 3500, 1, 20)])
+    expect listed(shop.costs(), ["estimate", "forecast.final_cost"])[0] == "Cart null 4200"
+    expect totals(shop) == "5500 8100 1600 1000"
+    expect shop.estimate(cart, 4800).status() == 204 and totals(shop) == "5500 8700 2200 1000"
+    expect shop.void(extra_hours).status() == 204 and totals(shop) == "5200 8400 1900 700"
+    expect listed(shop.costs(), ["estimate"]) == ["Cart 4800", "Search null", "Login null"]
+
+    expect shop.figures().json_at("weeks.0.totals.forecast.final_cost") == "8900.00"
+    expect shop.costs_of_week(1).body == closed.body
+    expect listed(closed, ["budget", "estimate"])
+      == ["Cart 3000 5000", "Search 2000 null", "Extras 0 null", "Login 1000 null"]
+  })
+}
+
+test "on its own day, an estimate ends with an acceptance or an approval that names its work" {
+  with_server(() => {
+    shop = on_budget()
+    declined = shop.propose([line(cart, 1, 1, 20)]).int_at("id")
+    _ = shop.estimate(cart, 9000)
+    _ = shop.estimate(search, 7000)
+    expect shop.client.api.post("{shop.path}/changes/{declined}/reject", "").status() == 204
+    expect listed(shop.costs(), ["estimate"]) == ["Cart 9000", "Search 7000", "Login null"]
+
+    shop.agree([line(cart, 3000, 1, 20)])
+    expect listed(shop.costs(), ["estimate"]) == ["Search 7000", "Login null", "Cart null"]
+    shop.deliver(search)
+    expect listed(shop.costs(), ["estimate"]) == ["Login null", "Cart null", "Search null"]
+  })
+}
+
+test "a project that's too early to judge shows its overspending and estimates, but no forecast" {
+  with_server(() => {
+    _ = start_project("older")
+    shop = start_project("shop")
+    (_, second) = (shop.plan(10_000, 1, 20), shop.plan(10_000, 1, 20))
+    give_rate(shop.developer, 100)
+    for back in 0..20 { _ = shop.log(second, day: 1 - back, hours: 24) }
+    _ = shop.estimate(second, 60_000)
+
+    expect listed(shop.costs(), ["id", "overspent", "estimate", "forecast"])
+      == ["Feature 2 38000 60000 null", "Feature 1 0 null null"]
+    shown = partner().get("/portfolio")
+    expect shown.text_at("too_early_to_judge.0.name") == "shop"
+    expect shown.json_at("too_early_to_judge.0.figures.overspent") == "38000.00"
+    expect shown.json_at("too_early_to_judge.0.figures.forecast") == "null"
+  })
+}
+
 test "each week of the report has a breakdown as of the same day, and no other week does" {
   with_server(() => {
     shop = on_budget()
@@ -78,15 +182,20 @@ test "each week of the report has a breakdown as of the same day, and no other w
   })
 }
 
-test "only the project's manager and partners see its costs" {
+test "only the project's manager and partners see its costs, or estimate them" {
   with_server(() => {
     shop = on_budget()
+    estimate = "{shop.path}/deliverables/{cart}/estimate"
     outsider = start_project("game").manager
     for (person, status) in [(shop.client, 403), (shop.developer, 403), (outsider, 404)] {
       expect person.api.get("{shop.path}/costs").status() == status
       expect person.api.get("{shop.path}/weeks/2027-03-01/costs").status() == status
+      expect person.api.put(estimate, `{"final_cost":5}`).status() == status
+      expect person.api.delete(estimate).status() == status
     }
 
     expect partner().get("{shop.path}/costs").body == shop.costs().body
+    expect partner().put(estimate, `{"final_cost":5}`).status() == 204
+    expect partner().delete(estimate).status() == 204
   })
 }

@@ -262,5 +262,28 @@ pub Migrations is db.Schema {
     ),
     // A closed week's breakdown shows the name.
     db_rules.on_update("deliverable_keeps_its_name", "deliverable", "new.name = old.name"),
+    // A row with no final_cost is a withdrawal. See `Estimate`, in spending.stet.
+    db.step(
+      "create_estimate",
+      """
+        create table estimate (
+          id bigserial primary key,
+          project_id bigint not null,
+          deliverable_id bigint not null,
+          final_cost numeric(12, 2) check (final_cost >= 0),
+          revisions bigint not null,
+          made_by bigint not null references account,
+          made_on date not null,
+          foreign key (project_id, deliverable_id) references deliverable (project_id, id));
+        create index estimate_by_deliverable on estimate (project_id, deliverable_id, made_on)
+        """,
+    ),
+    db_rules.on_insert(
+      "estimated_in_open_week",
+      "estimate",
+      "new.made_on >= (select first_open_week from project where id = new.project_id)",
+    ),
+    db_rules.on_update("estimate_is_final", "estimate", "false"),
+    db_rules.on_delete("estimate_is_kept", "estimate", "false"),
   ]
 }

@@ -33,6 +33,7 @@ test "the database itself guards closed weeks, earned budgets and the client's s
     _ = shop.log(login, day: 1, hours: 8)
     shop.deliver(login)
     _ = shop.propose([line(cart, 1, 1, 5)])
+    _ = shop.estimate(cart, 900)
     pass_days(7)
     expect shop.close_week(1).status() == 204
 
@@ -63,6 +64,13 @@ test "the database itself guards closed weeks, earned budgets and the client's s
     expect_stopped_by(
       "booked_in_open_week",
       "insert into time_entry values (9, 1, 3, 1, '2027-03-07', 1, 50, '2027-03-07')",
+    )
+
+    expect_stopped_by("estimate_is_final", "update estimate set final_cost = 5")
+    expect_stopped_by("estimate_is_kept", "delete from estimate")
+    expect_stopped_by(
+      "estimated_in_open_week",
+      "insert into estimate values (9, 1, 2, 5, 1, 2, '2027-03-07')",
     )
 
     expect_stopped_by("decision_is_final", approval(1, by: 4, on: "2027-03-08"))

@@ -61,20 +61,26 @@ pub fn TrackRecord.of(plan: Plan, tallies: [Tally]) -> TrackRecord? {
   TrackRecord { cost, earned: plan.earned_value() }
 }
 
-// Unfinished work is expected to overrun as the accepted work did, but not to save as that did.
+// Unless it has an estimate, unfinished work is expected to overrun as the accepted work did, but
+// not to save as that did.
 pub fn TrackRecord.final_cost(self, tally: Tally) -> Money {
   spec at_this_rate = (tally.budget.units * @cost.units).ceil_div(@earned.units)
   claim if tally.is_accepted {
     result == tally.actual_cost
+  } else if tally.estimate is some(expected) {
+    result.units == max(tally.actual_cost.units, expected.units)
   } else {
     result.units == max(max(tally.actual_cost.units, tally.budget.units), at_this_rate)
   }
 
   // It never forgets money that's been spent, or takes spending within a budget for an overrun.
   claim result >= tally.actual_cost
-  claim if @cost <= @earned and tally.actual_cost <= tally.budget { result <= tally.budget }
+  claim if tally.estimate is none and @cost <= @earned and tally.actual_cost <= tally.budget {
+    result <= tally.budget
+  }
 
   if tally.is_accepted { return tally.actual_cost }
+  if tally.estimate is some(estimate) { return max(tally.actual_cost, estimate) }
   scaled = @cost.mul_div_decimal(Money(tally.budget), @earned, :up)
     else panic("with 15% earned, that's under seven times the cost so far")
   max(max(tally.actual_cost, tally.budget), scaled)

@@ -7,7 +7,7 @@ import server/http
 import ./access { Manager, Participant, Project }
 import ./approvals { Approval }
 import ./reports { Loaded, Timeline }
-import ./spending { Books, Cost }
+import ./spending { Books, Cost, Estimate }
 
 // For the routes that call `load`. Ten years of weekly costs for each of 500 deliverables take more
 // than the usual 250 ms.
@@ -43,14 +43,19 @@ pub fn load(manager: Manager, edit tx: Tx, today: Date) -> Loaded {
   }
 }
 
-data BooksRow is Row { id: Int, name: Text, costs: json.AsText<List<Cost>> }
+data BooksRow is Row {
+  id: Int,
+  name: Text,
+  costs: json.AsText<List<Cost>>,
+  estimates: json.AsText<List<Estimate>>,
+}
 
 // Every figure is as of a Sunday or of the report's own day. So this stops at that day, and gives a
-// deliverable one cost for each week, however many entries it has.
+// deliverable one cost and its last estimate for each week, however many rows it has.
 fn books(manager: Manager, edit tx: Tx, weeks: Timeline) -> List<Books> {
   entries = access.all_entries(manager)
   rows = tx.all<BooksRow>("""
-    select id, name, costs from {access.deliverables(manager.on)}
+    select id, name, costs, estimates from {access.deliverables(manager.on)}
     cross join lateral (
       select coalesce(json_agg(weekly order by day), '[]') as costs from (
         select max(day) as day, sum(amount) as amount from (
@@ -60,8 +65,19 @@ fn books(manager: Manager, edit tx: Tx, weeks: Timeline) -> List<Books> {
         ) movement
         where deliverable_id = deliverable.id and day <= {weeks.as_of()}
         group by (day - {weeks.first_week}::date) / 7) weekly) spent
+    cross join lateral (
+      select coalesce(json_agg(weekly order by made_on), '[]') as estimates from (
+        select distinct on (date_trunc('week', made_on::timestamp)) made_on, revisions, final_cost
+        from {access.estimates(manager)}
+        where deliverable_id = deliverable.id and made_on <= {weeks.as_of()}
+        order by date_trunc('week', made_on::timestamp), estimate.id desc) weekly) estimated
     order by id
     """)
 
-  rows.map(row => Books { id: row.id, name: row.name, costs: row.costs.value })
+  rows.map(row => Books {
+    id: row.id,
+    name: row.name,
+    costs: row.costs.value,
+    estimates: row.estimates.value,
+  })
 }

@@ -33,6 +33,7 @@ import ./weeks
 import ./hours
 import ./changes
 import ./deliverables
+import ./estimates
 import ./projects
 
 fn add_routes(edit router: http.Router<Bearer>) {
@@ -41,6 +42,7 @@ fn add_routes(edit router: http.Router<Bearer>) {
   deliverables.add_routes(edit router)
   changes.add_routes(edit router)
   hours.add_routes(edit router)
+  estimates.add_routes(edit router)
   weeks.add_routes(edit router)
   portfolio.add_routes(edit router)
   router.health("/healthz", () => true)

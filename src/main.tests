@@ -26,6 +26,8 @@ fn set_up_project(name: Str) -> Customer {
   _ = job.log(work[0], day: 1, hours: 1)
   _ = partner().put(job.path, project_body(name, job.manager, job.client))
   job.deliver(work[0])
+  for id in work[2..] { _ = job.estimate(id, 400) }
+  _ = job.withdraw_estimate(work[2])
   for id in work[1..3] { _ = job.submit(id) }
 
   move_clock(24h * 14)

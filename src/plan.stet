@@ -40,6 +40,15 @@ pub fn History.as_of(self, day: Date) -> Item? {
   Item { terms: latest.terms, accepted_on: if was_accepted { @accepted_on } else { none } }
 }
 
+// Whether any revision but the first `count` had been approved by the end of `day`.
+pub fn History.is_revised_after(self, count: Int, day: Date) -> Bool {
+  claim result
+    == (any at in 0..@revisions.size { at >= count and @revisions[at].approved_on <= day })
+
+  @revisions.find_last_where(revision => revision.approved_on <= day) is some(latest)
+    and latest >= count
+}
+
 pub fn Plan.as_of(histories: [History], day: Date) -> Plan {
   claim result.day == day and result.items == histories.filter_map(history => history.as_of(day))
 

@@ -56,13 +56,13 @@ const second_week: Text = `{"as_of":"2027-02-28","stage":"under_way","budget":60
 
 fn deliverables(forecasts: [Str]) -> Text {
   `[{"id":1,"name":"Login","budget":1000.00,"earned_value":1000.00,"actual_cost":1000.00,`
-    + `"overspent":0.00,"forecast":`
+    + `"overspent":0.00,"estimate":null,"forecast":`
     + forecasts[0]
     + `},{"id":2,"name":"Cart","budget":3000.00,"earned_value":0.00,"actual_cost":2000.00,`
-    + `"overspent":0.00,"forecast":`
+    + `"overspent":0.00,"estimate":null,"forecast":`
     + forecasts[1]
     + `},{"id":3,"name":"Search","budget":2000.00,"earned_value":0.00,"actual_cost":0.00,`
-    + `"overspent":0.00,"forecast":`
+    + `"overspent":0.00,"estimate":null,"forecast":`
     + forecasts[2]
     + `}]`
 }

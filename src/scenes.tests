@@ -127,6 +127,15 @@ pub fn Job.costs_of_week(self, monday: Int) -> Reply {
   @manager.api.get("{@path}/weeks/{march(monday)}/costs")
 }
 
+pub fn Job.estimate(self, id: Int, final_cost: Int) -> Reply {
+  body = json.object().put("final_cost", final_cost).finish()
+  @manager.api.put("{@path}/deliverables/{id}/estimate", body)
+}
+
+pub fn Job.withdraw_estimate(self, id: Int) -> Reply {
+  @manager.api.delete("{@path}/deliverables/{id}/estimate")
+}
+
 // Time passes quickest while the server is off.
 pub fn pass_days(days: Int) {
   kill()

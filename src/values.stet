@@ -25,3 +25,5 @@ pub type Money = Decimal(2)
 pub type HourlyRate = Money where 0 <= it <= 100_000
 
 pub type Budget = Money where 0 <= it <= 1_000_000_000
+
+pub type EstimatedCost = Money where 0 <= it <= 1_000_000_000
