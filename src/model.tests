@@ -1,5 +1,5 @@
 // Plays generated steps on the server and on a model of NOTES.md, and compares their reports after
-// each one. The model keeps no dated facts. It writes down each week's totals as that week ends.
+// each one. The model keeps no dated facts. It writes down each week's work as that week ends.
 import keys
 import server/scenarios { Reply, move_clock }
 import ./scenes { Job, give_rate, line, partner, start_project, test_keys, with_server }
@@ -20,17 +20,27 @@ type Step =
   | reject
   | agree(Wish)
   | deliver(Work)
-  | log(Small)
+  | log(Work, Small)
+  | estimate(Work, Small)
+  | withdraw_estimate(Work)
   | void(Small)
   | set_rate(Small)
   | close_week(Small)
 
 // Amounts are in cents, and days are numbered as for `march`.
 data Terms { budget: Int = 0, starts: Int = 1, due: Int = 1 }
-data Deliverable { id: Int, terms: Terms = Terms {}, is_accepted: Bool = false }
+
+data Deliverable {
+  id: Int,
+  terms: Terms = Terms {},
+  is_accepted: Bool = false,
+  cost: Int = 0,
+  estimate: Int? = none,
+}
+
 data Change { id: Int, work: Work, terms: Terms }
-data Entry { id: Int, day: Int, week: Int, cost: Int }
-data Totals { budget: Int, planned: Int, earned: Int, cost: Int }
+data Entry { id: Int, work: Work, day: Int, week: Int, cost: Int }
+data Totals { budget: Int, planned: Int, earned: Int, work: List<Deliverable> }
 
 data Model {
   work: List<Deliverable>,
@@ -52,15 +62,27 @@ fn Model.totals(self) -> Totals {
     budget: @work.sum(each => each.terms.budget),
     planned: @work.sum(each => each.terms.planned_by(@today)),
     earned: @work.sum(each => if each.is_accepted { each.terms.budget } else { 0 }),
-    cost: @entries.sum(entry => entry.cost),
+    work: @work,
   }
+}
+
+fn Deliverable.overspent(self) -> Int { max(@cost - @terms.budget, 0) }
+
+fn Totals.is_judged(self) -> Bool { @earned > 0 and @earned * 100 >= @budget * 15 }
+
+fn Totals.final_cost(self, of: Deliverable) -> Int {
+  if of.is_accepted { return of.cost }
+  if of.estimate is some(estimate) { return max(estimate, of.cost) }
+  accepted_cost = @work.filter(each => each.is_accepted).sum(each => each.cost)
+  max(of.cost, max(of.terms.budget, (of.terms.budget * accepted_cost + @earned - 1) / @earned))
 }
 
 // Adds a cost to the totals of that week and those after it, or of this week if that one is closed.
 // Returns the week that it went in.
-fn Model.book(edit self, week: Int, cost: Int) -> Int {
+fn Model.book(edit self, work: Work, week: Int, cost: Int) -> Int {
+  @work[work].cost += cost
   if week < @closed_weeks { return @ended_weeks.size }
-  for at in week..@ended_weeks.size { @ended_weeks[at].cost += cost }
+  for at in week..@ended_weeks.size { @ended_weeks[at].work[work].cost += cost }
   week
 }
 
@@ -85,20 +107,21 @@ fn Model.approve(edit self, job: Job) {
   expect_status(job.approve(change.id), is_allowed, 204)
   if is_allowed {
     @work[change.work].terms = change.terms
+    @work[change.work].estimate = none
     @pending = none
   }
 }
 
 // Each entry is for nine hours, so a day has room for two.
-fn Model.log(edit self, job: Job, day: Int) {
-  reply = job.log(@work[0].id, day, hours: 9)
+fn Model.log(edit self, job: Job, work: Work, day: Int) {
+  reply = job.log(@work[work].id, day, hours: 9)
   is_allowed = @entries.count(entry => entry.day == day) < 2
   expect_status(reply, is_allowed, 201)
   if not is_allowed { return }
 
   cost = 9 * @rate * 100
-  week = @book(if day < 1 { -1 } else { (min(day, @today) - 1) / 7 }, cost)
-  @entries.push(Entry { id: reply.int_at("id"), day, week, cost })
+  week = @book(work, if day < 1 { -1 } else { (min(day, @today) - 1) / 7 }, cost)
+  @entries.push(Entry { id: reply.int_at("id"), work, day, week, cost })
 }
 
 fn Model.take_step(edit self, job: Job, step: Step) {
@@ -124,14 +147,25 @@ fn Model.take_step(edit self, job: Job, step: Step) {
       is_allowed = @work[at].terms.budget > 0 and not @work[at].is_accepted
       expect_status(job.submit(@work[at].id), is_allowed, 204)
       expect_status(job.accept(@work[at].id), is_allowed, 204)
-      if is_allowed { @work[at].is_accepted = true }
+      if is_allowed {
+        @work[at].is_accepted = true
+        @work[at].estimate = none
+      }
+    }
+    :estimate(at, amount) => {
+      expect_status(job.estimate(@work[at].id, 150 * amount), not @work[at].is_accepted, 204)
+      if not @work[at].is_accepted { @work[at].estimate = 15_000 * amount }
+    }
+    :withdraw_estimate(at) => {
+      expect_status(job.withdraw_estimate(@work[at].id), not @work[at].is_accepted, 204)
+      @work[at].estimate = none
     }
     // That's from tomorrow back, and may be before the project's first week.
-    :log(back) => @log(job, @today + 1 - 2 * back)
+    :log(at, back) => @log(job, at, @today + 1 - 2 * back)
     :void(pick) => if not @entries.is_empty() {
       entry = @entries.remove(pick % @entries.size)
       expect job.void(entry.id).status() == 204
-      _ = @book(entry.week, -entry.cost)
+      _ = @book(entry.work, entry.week, -entry.cost)
     }
     :set_rate(rate) => {
       @rate = 37 * rate
@@ -158,7 +192,45 @@ fn expect_progress(report: Reply, path: Str, totals: Totals) {
 
 fn expect_figures(report: Reply, path: Str, totals: Totals) {
   expect_progress(report, path, totals)
-  expect cents_at(report, "{path}.actual_cost") == totals.cost
+  expect cents_at(report, "{path}.actual_cost") == totals.work.sum(each => each.cost)
+  expect cents_at(report, "{path}.overspent") == totals.work.sum(each => each.overspent())
+  if totals.is_judged() {
+    final_cost = totals.work.sum(each => totals.final_cost(each))
+    expect_forecast(report, path, final_cost, totals.budget)
+  } else {
+    expect report.json_at("{path}.forecast") == "null"
+  }
+}
+
+fn expect_forecast(reply: Reply, path: Str, final_cost: Int, budget: Int) {
+  expect cents_at(reply, "{path}.forecast.final_cost") == final_cost
+  expect cents_at(reply, "{path}.forecast.loss") == final_cost - budget
+}
+
+fn expect_breakdown(costs: Reply, totals: Totals) {
+  var listed =
+    totals.work.filter(each => each.estimate is not none or each.terms.budget > 0 or each.cost > 0)
+  if totals.is_judged() {
+    listed.sort_by(each => each.terms.budget - totals.final_cost(each))
+  } else {
+    listed.sort_by(each => -each.overspent())
+  }
+
+  expect costs.int_at("deliverables.size") == listed.size
+  for at, each in listed {
+    (path, budget) = ("deliverables.{at}", each.terms.budget)
+    expect costs.int_at("{path}.id") == each.id
+    expect cents_at(costs, "{path}.budget") == budget
+    expect cents_at(costs, "{path}.earned_value") == if each.is_accepted { budget } else { 0 }
+    expect cents_at(costs, "{path}.actual_cost") == each.cost
+    expect cents_at(costs, "{path}.overspent") == each.overspent()
+    expect costs.json_at("{path}.estimate").replace(".", "").to_int() == each.estimate
+    if totals.is_judged() {
+      expect_forecast(costs, path, totals.final_cost(each), budget)
+    } else {
+      expect costs.json_at("{path}.forecast") == "null"
+    }
+  }
 }
 
 // `seen` has each closed week as it was first shown, to the manager and to the client.
@@ -167,6 +239,7 @@ fn Model.compare(self, job: Job, edit seen: List<(Text, Text)>) {
   now = @totals()
   expect_figures(figures, "current", now)
   expect_progress(progress, "current", now)
+  expect_breakdown(job.costs(), now)
 
   weeks = [@ended_weeks, [now]].flatten()
   expect figures.int_at("weeks.size") == weeks.size and progress.int_at("weeks.size") == weeks.size
@@ -181,8 +254,7 @@ fn Model.compare(self, job: Job, edit seen: List<(Text, Text)>) {
     if at < seen.size { expect shown == seen[at] } else { seen.push(shown) }
   }
 
-  is_judged = now.earned > 0 and now.earned * 100 >= now.budget * 15
-  listed = if is_judged { "ranked.0" } else { "too_early_to_judge.0" }
+  listed = if now.is_judged() { "ranked.0" } else { "too_early_to_judge.0" }
   expect partner().get("/portfolio").json_at("{listed}.figures") == figures.json_at("current")
 }
 
@@ -198,6 +270,8 @@ fn play(steps: [Step]) {
       model.take_step(job, step)
       model.compare(job, edit seen)
     }
+
+    for at, totals in model.ended_weeks { expect_breakdown(job.costs_of_week(7 * at + 1), totals) }
   })
 }
 
