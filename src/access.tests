@@ -24,16 +24,22 @@ fn overspend(job: Job, work: [Int], rate: Int) -> Reply {
   job.void(job.log(work[0], day: 1, hours: 3).int_at("id"))
 }
 
-test "no reply to a client depends on rates, hours or costs" {
+// The client goes on to end two of these, by an approval and by an acceptance.
+fn estimate(job: Job, work: [Int]) {
+  for id in work[1..] { expect job.estimate(id, 7777).status() == 204 }
+  expect job.withdraw_estimate(work[2]).status() == 204
+  expect job.estimate(work[2], 8888).status() == 204
+}
+
+test "no reply to a client depends on rates, hours, costs or estimates" {
   set_time_limit(10m)
   two_worlds.run(with_server, worlds => {
     shop = start_project("shop")
     work = start_work(shop)
-    _ = worlds.secretly(
-      owner: partner(),
-      outsiders: [shop.client.api],
-      () => overspend(shop, work, 900),
-    )
+    _ = worlds.secretly(owner: partner(), outsiders: [shop.client.api], () => {
+      estimate(shop, work)
+      overspend(shop, work, 900)
+    })
 
     // The client decides in each way, and is left with more to decide.
     pass_days(7)
@@ -48,7 +54,7 @@ test "no reply to a client depends on rates, hours or costs" {
   })
 }
 
-test "no reply to a developer depends on rates or costs" {
+test "no reply to a developer depends on rates, costs or estimates" {
   set_time_limit(10m)
   two_worlds.run(with_server, worlds => {
     shop = start_project("shop")
@@ -57,7 +63,10 @@ test "no reply to a developer depends on rates or costs" {
       owner: shop.manager.api,
       outsiders: [shop.developer.api],
       () => overspend(shop, work, 1),
-      () => overspend(shop, work, 900),
+      () => {
+        estimate(shop, work)
+        overspend(shop, work, 900)
+      },
     )
 
     pass_days(7)

@@ -1,7 +1,7 @@
 import keys
 import tasks
 import server/scenarios
-import ./scenes { line, partner, start_project, test_keys, with_server }
+import ./scenes { Job, line, partner, start_project, test_keys, with_server }
 
 with scenarios
 with Keys, keys.KeyChecks = test_keys()
@@ -59,5 +59,21 @@ test "of proposals or decisions that are made at once, only one stands" {
     expect shop.client.api.get(change).text_at("status")
       == ["approved", "rejected", "withdrawn"][winner]
     expect shop.propose([line(login, 300, 1, 10)]).status() == 201
+  })
+}
+
+// main.tests can't always try this route, since a second proposal has to wait for the first.
+test "only a manager proposes, and that approves and accepts nothing" {
+  with_server(() => {
+    shop = start_project("shop")
+    lines = [line(shop.add_deliverable("Login"), 250, 1, 5)]
+    before = shop.client.api.get("{shop.path}/deliverables").body
+    for person in [shop.client, shop.developer] {
+      expect Job { ..shop, manager: person }.propose(lines).status() == 403
+    }
+
+    id = shop.propose(lines).int_at("id")
+    expect shop.client.api.get("{shop.path}/changes/{id}").text_at("status") == "pending"
+    expect shop.client.api.get("{shop.path}/deliverables").body == before
   })
 }

@@ -85,18 +85,62 @@ test "a clock that's behind counts the costs up to its own day, and not the rest
   })
 }
 
+test "an estimate on a slow clock comes after the closing, the approval or the estimate before it" {
+  with_server(() => {
+    shop = start_project("shop")
+    login = shop.plan(1000, 1, 5)
+    move_clock(24h * 7)
+    match each(0..3) {
+      0 => expect shop.close_week(1).status() == 204
+      1 => shop.agree([line(login, 100, 1, 5)])
+      else => expect shop.estimate(login, 1).status() == 204
+    }
+
+    move_clock(-10h)
+    expect shop.estimate(login, 700).status() == 204
+
+    move_clock(10h)
+    expect shop.costs_of_week(1).json_at("deliverables.0.estimate") == "null"
+    expect shop.costs().json_at("deliverables.0.estimate") == "700.00"
+  })
+}
+
+test "an approval on a slow clock ends an estimate, and its date doesn't give that away" {
+  with_server(() => {
+    shop = start_project("shop")
+    login = shop.plan(1000, 1, 5)
+    move_clock(24h)
+    expect shop.estimate(login, 700).status() == 204
+
+    move_clock(-10h)
+    shop.agree([line(login, 100, 1, 5)])
+    expect shop.client.api.get("{shop.path}/changes/2").text_at("decided_on") == "2027-03-01"
+
+    move_clock(10h)
+    expect shop.costs().json_at("deliverables.0.estimate") == "null"
+  })
+}
+
 // ## Any writes, on any clocks
 
 type Work = Int where 0 <= it < 2
 type Day = Int where -2 <= it <= 24
 type Hundreds = Int where 1 <= it <= 9
-type Write = agree(Work, Hundreds) | withdraw(Work) | deliver(Work) | log | void | close_last_week
+
+type Write =
+  | agree(Work, Hundreds)
+  | withdraw(Work)
+  | deliver(Work)
+  | estimate(Work, Hundreds)
+  | log
+  | void
+  | close_last_week
 
 // `today` is what the server's clock says, numbered as for `march`.
 data Step { today: Day, write: Write }
 type Steps = List<Step> where 12 <= it.size <= 24
 
-data Deliverable { id: Int, budget: Int, is_accepted: Bool = false }
+data Deliverable { id: Int, budget: Int, is_accepted: Bool = false, estimate: Int? = none }
 data Done { work: List<Deliverable>, entries: List<Int> = [], today: Int = 1 }
 
 fn Done.set_clock(edit self, today: Int) {
@@ -109,6 +153,7 @@ fn Done.send(edit self, job: Job, write: Write) {
   match write {
     :agree(at, hundreds) => if not @work[at].is_accepted {
       @work[at].budget = 100 * hundreds
+      @work[at].estimate = none
       job.agree([line(@work[at].id, @work[at].budget, 1, 20)])
     }
     :withdraw(at) => if not @work[at].is_accepted {
@@ -118,6 +163,11 @@ fn Done.send(edit self, job: Job, write: Write) {
     :deliver(at) => if not @work[at].is_accepted {
       job.deliver(@work[at].id)
       @work[at].is_accepted = true
+      @work[at].estimate = none
+    }
+    :estimate(at, hundreds) => if not @work[at].is_accepted {
+      expect job.estimate(@work[at].id, 100 * hundreds).status() == 204
+      @work[at].estimate = 100 * hundreds
     }
     :log => @entries.push(job.log(@work[0].id, @today, hours: 1).int_at("id"))
     :void => if @entries.pop() is some(id) { expect job.void(id).status() == 204 }
@@ -167,5 +217,11 @@ test "whatever the clocks say, every write counts, and work earns what it was ac
     expect shown.json_at("current.budget") == "{done.work.sum(each => each.budget)}.00"
     expect shown.json_at("current.earned_value") == "{earned}.00"
     expect shown.json_at("current.actual_cost") == "{50 * done.entries.size}.00"
+
+    costs = job.costs()
+    for at in 0..2 {
+      sent = done.work[costs.int_at("deliverables.{at}.id") - 1].estimate
+      expect costs.json_at("deliverables.{at}.estimate").replace(".00", "").to_int() == sent
+    }
   })
 }

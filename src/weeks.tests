@@ -153,3 +153,29 @@ test "writes that race with closing a week are neither lost nor slipped in after
     expect shown.json_at("current.earned_value") == budget
   })
 }
+
+test "estimates that race with the client and with closing a week leave that week as it was" {
+  set_time_limit(5m)
+  with_server(() => {
+    shop = start_project("shop")
+    (login, cart) = (shop.plan(250, 1, 5), shop.plan(750, 1, 5))
+    expect shop.submit(login).status() == 204 and shop.estimate(cart, 800).status() == 204
+    cut = shop.propose([line(cart, 100, 1, 5)]).int_at("id")
+    pass_days(7)
+    ended = shop.costs_of_week(1).body
+
+    replies = simulate(only: [], () => tasks.map_index(5, at => match at {
+      0 => shop.estimate(login, 300)
+      1 => shop.estimate(cart, 900)
+      2 => shop.approve(cut)
+      3 => shop.accept(login)
+      else => shop.close_week(1)
+    }))
+
+    expect replies[0].status() is 204 | 409 and replies[1..].all(reply => reply.status() == 204)
+    expect shop.costs_of_week(1).body == ended
+
+    // Only the cart's new estimate can be left, if it came after the approval.
+    expect ["100.00", "900.00"].has(shop.figures().json_at("current.forecast.final_cost"))
+  })
+}

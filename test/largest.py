@@ -75,6 +75,10 @@ def fill():
     call(ADMIN, "PUT", f"{project}/developers/{developer_id}")
     entry = {"deliverable_id": ids[0], "worked_on": str(datetime.date.today()), "hours": 24}
     call(developer, "POST", f"{project}/hours", entry)
+
+    for id in ids[DELIVERABLES // 2 :]:
+        call(ADMIN, "PUT", f"{project}/deliverables/{id}/estimate", {"final_cost": BUDGET})
+    call(ADMIN, "DELETE", f"{project}/deliverables/{ids[-1]}/estimate")
     return project, client
 
 
@@ -86,6 +90,11 @@ def read_back(project, client):
     forecast = call(ADMIN, "GET", f"{project}/figures")["current"]["forecast"]
     assert forecast["final_cost"] == 24 * RATE + BUDGET * DELIVERABLES // 2, forecast
     assert call(ADMIN, "GET", "/portfolio")["ranked"][0]["forecast_loss"] == forecast["loss"]
+
+    lines = call(ADMIN, "GET", f"{project}/costs")["deliverables"]
+    assert len(lines) == DELIVERABLES
+    assert sum(line["forecast"]["final_cost"] for line in lines) == forecast["final_cost"]
+    assert sum(line["estimate"] == BUDGET for line in lines) == DELIVERABLES // 2 - 1
 
 
 filled = with_server(fill)
