@@ -1,5 +1,6 @@
 #!/usr/bin/env python3
-"""Fills one project to its quotas with the largest values, and reads it back after a restart."""
+"""Fills one project to its quotas with the largest values, and reads it back after a restart.
+Then gives it ten years of weeks, each with a cost and an estimate for every deliverable."""
 import datetime
 import json
 import os
@@ -97,5 +98,40 @@ def read_back(project, client):
     assert sum(line["estimate"] == BUDGET for line in lines) == DELIVERABLES // 2 - 1
 
 
+def add_ten_years():
+    # No route can write the past, and the database's rules would refuse it.
+    tables = ["project", "change_request", "deliverable", "time_entry", "estimate"]
+    past = """
+        update project set first_week = first_week - 3640, first_open_week = first_week - 3640;
+        update change_request set decided_on = decided_on - 3640;
+        update deliverable set accepted_on = accepted_on - 3640;
+        create temporary view slot as
+          select project_id, deliverable.id, first_week + 7 * week as day
+          from project, deliverable, generate_series(0, 519) week;
+        insert into time_entry
+          (project_id, deliverable_id, booked_on, worked_on, developer_id, hours, cost)
+          select *, day, 1, 0.01, 1000 from slot;
+        insert into estimate (project_id, deliverable_id, made_on, made_by, revisions, final_cost)
+          select *, 1, 40, 5000 from slot;
+    """
+    switch = lambda how: "".join(f"alter table {table} {how} trigger user;" for table in tables)
+    statements = switch("disable") + past + switch("enable")
+    subprocess.run(["psql", "-qc", statements, os.environ["DATABASE_URL"]], check=True)
+
+
+def read_ten_years(project):
+    started = time.monotonic()
+    weeks = call(ADMIN, "GET", f"{project}/figures")["weeks"]
+    print(f"{len(weeks)} weeks took {time.monotonic() - started:.1f} s")
+
+    totals = weeks[499]["totals"]
+    assert totals["actual_cost"] == totals["forecast"]["final_cost"] == 500_000 * DELIVERABLES
+    lines = call(ADMIN, "GET", f"{project}/weeks/{weeks[499]['week']}/costs")["deliverables"]
+    assert sum(line["actual_cost"] for line in lines) == totals["actual_cost"]
+    assert len(call(ADMIN, "GET", "/portfolio")["ranked"]) == 1
+
+
 filled = with_server(fill)
 with_server(lambda: read_back(*filled))
+add_ten_years()
+with_server(lambda: read_ten_years(filled[0]))
