@@ -1,7 +1,9 @@
 // Turns the approved lines of a project's changes into a history for each deliverable.
 import sql { Row }
 import time { Date }
-import ./plan { History, Revision, grew_after, only_accepts_after, only_adds_after }
+import ./plan {
+  History, Revision, agree_on, grew_after, history_of, only_accepts_after, only_adds_after,
+}
 
 // One line of an approved change, with the day on which its deliverable was accepted.
 pub data Approval is Row { deliverable_id: Int, revision: Revision, accepted_on: Date? }
@@ -150,4 +152,32 @@ pub proof fn histories_grow(
   } by {
     history_grows(earlier, later, open, day, ids[at])
   }
+}
+
+proof fn history_is_found_by_id(histories: Map<Int, History>, rows: [Approval], id: Int) {
+  require are_histories_by_id(histories, rows)
+
+  claim history_of(histories, id).revisions == revisions_of(rows, id)
+  claim if named_in(rows).has(id) {
+    history_of(histories, id).accepted_on == acceptance_of(rows, id)
+  }
+}
+
+pub proof fn history_by_id_grows(
+  earlier: [Approval],
+  later: [Approval],
+  before: Map<Int, History>,
+  after: Map<Int, History>,
+  open: Date,
+  day: Date,
+  id: Int,
+) {
+  require rows_grew_from(earlier, later, open) and day < open
+  require are_histories_by_id(before, earlier) and are_histories_by_id(after, later)
+
+  claim agree_on(history_of(before, id), history_of(after, id), day)
+
+  history_grows(earlier, later, open, day, id)
+  history_is_found_by_id(before, earlier, id)
+  history_is_found_by_id(after, later, id)
 }

@@ -82,8 +82,9 @@ pub fn Figures.of(plan: Plan, tallies: [Tally], method: Method) -> Figures {
   claim result.progress.value.earned_value == plan.earned_value()
   claim result.progress.value.earned_value <= result.progress.value.budget
 
-  claim result.actual_cost == tallies.sum(tally => tally.actual_cost)
-  claim result.overspent == tallies.sum(tally => tally.overspent())
+  claim result.actual_cost.units == tallies.sum(tally => tally.actual_cost.units)
+  claim result.overspent.units
+    == tallies.sum(tally => max(tally.actual_cost.units - tally.budget.units, 0))
   claim result.forecast == forecast.of(plan, tallies, method)
   claim (result.forecast is none) == (result.progress.value.stage == :too_early_to_judge)
 

@@ -36,6 +36,11 @@ pub type Method = whole_project | by_deliverable
 
 pub fn of(plan: Plan, tallies: [Tally], method: Method) -> Forecast? {
   claim (result is none) == (stage(plan) == :too_early_to_judge)
+  claim if method == :by_deliverable {
+    result == by_deliverable(plan, tallies)
+  } else {
+    result == of_whole_project(plan, tallies.sum(tally => tally.actual_cost))
+  }
 
   match method {
     :whole_project => of_whole_project(plan, tallies.sum(tally => tally.actual_cost))
@@ -63,15 +68,15 @@ pub fn TrackRecord.of(plan: Plan, tallies: [Tally]) -> TrackRecord? {
 
 // Unless it has an estimate, unfinished work is expected to overrun as the accepted work did, but
 // not to save as that did.
+pub spec fn final_cents(record: TrackRecord, tally: Tally) -> Int {
+  (budget, cost) = (tally.budget.units, tally.actual_cost.units)
+  if tally.is_accepted { return cost }
+  if tally.estimate is some(estimate) { return max(cost, estimate.units) }
+  max(max(cost, budget), (budget * record.cost.units).ceil_div(record.earned.units))
+}
+
 pub fn TrackRecord.final_cost(self, tally: Tally) -> Money {
-  spec at_this_rate = (tally.budget.units * @cost.units).ceil_div(@earned.units)
-  claim if tally.is_accepted {
-    result == tally.actual_cost
-  } else if tally.estimate is some(expected) {
-    result.units == max(tally.actual_cost.units, expected.units)
-  } else {
-    result.units == max(max(tally.actual_cost.units, tally.budget.units), at_this_rate)
-  }
+  claim result.units == final_cents(self, tally)
 
   // It never forgets money that's been spent, or takes spending within a budget for an overrun.
   claim result >= tally.actual_cost
@@ -89,7 +94,7 @@ pub fn TrackRecord.final_cost(self, tally: Tally) -> Money {
 fn by_deliverable(plan: Plan, tallies: [Tally]) -> Forecast? {
   claim (result is none) == (TrackRecord.of(plan, tallies) is none)
   claim if result is some(found) and TrackRecord.of(plan, tallies) is some(record) {
-    found.final_cost == tallies.sum(tally => record.final_cost(tally))
+    found.final_cost.units == tallies.sum(tally => final_cents(record, tally))
       and found.loss.units == found.final_cost.units - plan.budget().units
       and found.finish_on == finish_on(plan)
   }
@@ -99,7 +104,13 @@ fn by_deliverable(plan: Plan, tallies: [Tally]) -> Forecast? {
   }
 
   record = try TrackRecord.of(plan, tallies)
-  final_cost = tallies.sum(tally => record.final_cost(tally))
+  var final_cost: Money = 0
+  for at, tally in tallies {
+    invariant final_cost.units == tallies[..at].sum(each => final_cents(record, each))
+
+    final_cost += record.final_cost(tally)
+  }
+
   Forecast { final_cost, loss: final_cost - plan.budget(), finish_on: finish_on(plan) }
 }
 

@@ -12,6 +12,12 @@ pub data Revision is Row { approved_on: Date, terms: Terms }
 // All that the client has agreed to about one deliverable. The revisions are in order of approval.
 pub data History { revisions: List<Revision>, accepted_on: Date? }
 
+pub const nothing_agreed = History { revisions: [], accepted_on: none }
+
+pub spec fn history_of(histories: Map<Int, History>, id: Int) -> History {
+  histories.get(id) else nothing_agreed
+}
+
 // A deliverable as it stood on some day.
 pub data Item { terms: Terms, accepted_on: Date? }
 
@@ -41,9 +47,12 @@ pub fn History.as_of(self, day: Date) -> Item? {
 }
 
 // Whether any revision but the first `count` had been approved by the end of `day`.
+pub spec fn revised_after(history: History, count: Int, day: Date) -> Bool {
+  any at in 0..history.revisions.size { at >= count and history.revisions[at].approved_on <= day }
+}
+
 pub fn History.is_revised_after(self, count: Int, day: Date) -> Bool {
-  claim result
-    == (any at in 0..@revisions.size { at >= count and @revisions[at].approved_on <= day })
+  claim result == revised_after(self, count, day)
 
   @revisions.find_last_where(revision => revision.approved_on <= day) is some(latest)
     and latest >= count
@@ -161,6 +170,12 @@ pub spec fn only_adds_after(earlier: History, later: History, day: Date) -> Bool
     and later.revisions[..kept] == earlier.revisions
     and (every at in kept..later.revisions.size { later.revisions[at].approved_on > day })
     and only_accepts_after(earlier.accepted_on, later.accepted_on, day)
+}
+
+// The same, or else the deliverable had no terms by `day` in either.
+pub spec fn agree_on(before: History, after: History, day: Date) -> Bool {
+  only_adds_after(before, after, day)
+    or (before.revisions.is_empty() and after.revisions.all(each => each.approved_on > day))
 }
 
 proof fn deliverable_is_not_rewritten(earlier: History, later: History, day: Date) {

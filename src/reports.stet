@@ -59,6 +59,8 @@ pub fn Timeline.as_of(self) -> Date {
 }
 
 fn Timeline.method_on(self, day: Date) -> Method {
+  claim (result == :whole_project) == (day < @by_deliverable_from)
+
   if day < @by_deliverable_from { :whole_project } else { :by_deliverable }
 }
 
@@ -100,6 +102,15 @@ pub fn of_progress(timeline: Timeline, rows: [Approval]) -> Report<Progress> {
 pub data Loaded { timeline: Timeline, rows: List<Approval>, books: List<Books> }
 
 fn Loaded.figures_on(self, histories: Map<Int, History>, day: Date) -> Figures {
+  // Neither a cost nor an estimate has any effect on progress, and no cost is left out.
+  claim result.progress.value == Progress.of(Plan.as_of(histories.values(), day))
+  claim result.actual_cost.units == @books.sum(each => spending.cents_by(each.costs, day))
+  claim result == Figures.of(
+    Plan.as_of(histories.values(), day),
+    spending.tallies_as_of(@books, histories, day),
+    @timeline.method_on(day),
+  )
+
   Figures.of(
     Plan.as_of(histories.values(), day),
     spending.tallies_as_of(@books, histories, day),
@@ -130,6 +141,11 @@ pub fn current_figures(loaded: Loaded) -> Figures {
 }
 
 fn Loaded.breakdown_on(self, histories: Map<Int, History>, day: Date) -> Breakdown {
+  claim if spending.lists_each_once(@books, histories.keys())
+      and @figures_on(histories, day) returns whole {
+    result.adds_up_to(whole, @timeline.method_on(day))
+  }
+
   Breakdown.of(
     Plan.as_of(histories.values(), day),
     spending.tallies_as_of(@books, histories, day),
@@ -137,16 +153,55 @@ fn Loaded.breakdown_on(self, histories: Map<Int, History>, day: Date) -> Breakdo
   )
 }
 
+// What the database's keys promise about one load: each approved line is for one of its
+// deliverables.
+spec fn is_whole(loaded: Loaded) -> Bool {
+  every row in loaded.rows {
+    loaded.books.count(each => each.id == row.deliverable_id) == 1
+  }
+}
+
 pub fn current_breakdown(loaded: Loaded) -> Breakdown {
+  claim if is_whole(loaded) and current_figures(loaded) returns whole {
+    result.adds_up_to(whole, loaded.timeline.method_on(result.as_of))
+  }
+
   loaded.breakdown_on(approvals.histories_by_id(loaded.rows), loaded.timeline.as_of())
 }
 
 // Returns none if the report has no week that begins on this Monday.
 pub fn breakdown_of_week(loaded: Loaded, monday: Date) -> Breakdown? {
+  claim (result is not none)
+    == (loaded.timeline.first_week <= monday
+      and time.epoch_day(monday) <= current_day(loaded.timeline))
+  claim if result is some(found) {
+    found == loaded.breakdown_on(
+      approvals.histories_by_id(loaded.rows),
+      time.date_of_epoch_day(min(time.epoch_day(monday) + 6, current_day(loaded.timeline))),
+    )
+  }
+
   today = loaded.timeline.as_of()
   if monday < loaded.timeline.first_week or monday > today { return none }
   day = min(calendar.days_after(monday, 6), today)
   loaded.breakdown_on(approvals.histories_by_id(loaded.rows), day)
+}
+
+// Each week of a report has a breakdown, which adds up to that week's figures.
+pub proof fn weeks_add_up(loaded: Loaded, at: Size, monday: Date) {
+  require is_whole(loaded) and time.epoch_day(monday) + 6 == sunday_of(loaded.timeline, at)
+
+  claim if of_figures(loaded) returns whole
+      and breakdown_of_week(loaded, monday) returns shown
+      and at < whole.weeks.size {
+    shown is some(found)
+      and found.adds_up_to(
+        whole.weeks[at].totals,
+        loaded.timeline.method_on(last_day_of(loaded.timeline, at)),
+      )
+  }
+
+  prove spending.lists_each_once(loaded.books, approvals.histories_by_id(loaded.rows).keys())
 }
 
 // ## Closed weeks never change
@@ -160,6 +215,9 @@ pub spec fn follows(earlier: Loaded, later: Loaded) -> Bool {
     and min(later.timeline.by_deliverable_from, open) == earlier.timeline.by_deliverable_from
     and approvals.rows_grew_from(earlier.rows, later.rows, open)
     and spending.books_grew_from(earlier.books, later.books, open)
+    and (every at in earlier.books.size..later.books.size {
+      earlier.rows.all(row => row.deliverable_id != later.books[at].id)
+    })
 }
 
 proof fn closed_day_never_changes(
@@ -174,11 +232,30 @@ proof fn closed_day_never_changes(
   require approvals.are_histories_by_id(after, later.rows)
 
   claim Plan.as_of(after.values(), day) == Plan.as_of(before.values(), day)
-  claim later.figures_on(after, day) == earlier.figures_on(before, day)
+  claim if earlier.figures_on(before, day) returns was
+      and later.figures_on(after, day) returns now {
+    now == was
+  }
+
+  claim if earlier.breakdown_on(before, day) returns was
+      and later.breakdown_on(after, day) returns now {
+    now == was
+  }
 
   open = earlier.timeline.first_open_week
   approvals.histories_grow(earlier.rows, later.rows, before.values(), after.values(), open, day)
   plan.plan_is_not_rewritten(before.values(), after.values(), day)
+  prove every each in later.books {
+    plan.agree_on(plan.history_of(before, each.id), plan.history_of(after, each.id), day)
+  } by {
+    approvals.history_by_id_grows(earlier.rows, later.rows, before, after, open, day, each.id)
+  }
+
+  spending.tallies_are_not_rewritten(earlier.books, later.books, before, after, open, day)
+  prove if spending.tallies_as_of(earlier.books, before, day) returns old_tallies
+      and spending.tallies_as_of(later.books, after, day) returns new_tallies {
+    new_tallies == old_tallies
+  }
 }
 
 // A week that one report shows as closed is in the same place in every later report, with the same
@@ -208,5 +285,24 @@ pub proof fn closed_weeks_never_change(earlier: Loaded, later: Loaded, at: Size)
     approvals.histories_by_id(earlier.rows),
     approvals.histories_by_id(later.rows),
     day,
+  )
+}
+
+// Nor does its breakdown.
+pub proof fn closed_breakdowns_never_change(earlier: Loaded, later: Loaded, monday: Date) {
+  require follows(earlier, later)
+  require time.epoch_day(monday) + 6 < time.epoch_day(earlier.timeline.first_open_week)
+
+  claim if breakdown_of_week(earlier, monday) returns before
+      and breakdown_of_week(later, monday) returns after {
+    after == before
+  }
+
+  closed_day_never_changes(
+    earlier,
+    later,
+    approvals.histories_by_id(earlier.rows),
+    approvals.histories_by_id(later.rows),
+    time.date_of_epoch_day(time.epoch_day(monday) + 6),
   )
 }
