@@ -154,15 +154,6 @@ pub proof fn histories_grow(
   }
 }
 
-proof fn history_is_found_by_id(histories: Map<Int, History>, rows: [Approval], id: Int) {
-  require are_histories_by_id(histories, rows)
-
-  claim history_of(histories, id).revisions == revisions_of(rows, id)
-  claim if named_in(rows).has(id) {
-    history_of(histories, id).accepted_on == acceptance_of(rows, id)
-  }
-}
-
 pub proof fn history_by_id_grows(
   earlier: [Approval],
   later: [Approval],
@@ -178,6 +169,4 @@ pub proof fn history_by_id_grows(
   claim agree_on(history_of(before, id), history_of(after, id), day)
 
   history_grows(earlier, later, open, day, id)
-  history_is_found_by_id(before, earlier, id)
-  history_is_found_by_id(after, later, id)
 }

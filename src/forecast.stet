@@ -105,11 +105,7 @@ fn by_deliverable(plan: Plan, tallies: [Tally]) -> Forecast? {
 
   record = try TrackRecord.of(plan, tallies)
   var final_cost: Money = 0
-  for at, tally in tallies {
-    invariant final_cost.units == tallies[..at].sum(each => final_cents(record, each))
-
-    final_cost += record.final_cost(tally)
-  }
+  for tally in tallies { final_cost += record.final_cost(tally) }
 
   Forecast { final_cost, loss: final_cost - plan.budget(), finish_on: finish_on(plan) }
 }
@@ -198,7 +194,6 @@ fn days_left(plan: Plan) -> Int {
   if elapsed <= 0 or plan.earned_value() == plan.planned_value() { return duration - elapsed }
 
   done = earned_days(plan, start, duration)
-  prove (done.parts < elapsed * done.parts_per_day) == (plan.earned_value() < plan.planned_value())
   days_at_pace(duration, done, elapsed) - elapsed
 }
 

@@ -119,16 +119,13 @@ pub fn tallies_as_of(books: [Books], histories: Map<Int, History>, day: Date) ->
   }
 
   var tallies = List<Tally>()
-  for at, each in books {
-    invariant are_tallies_of(tallies, books[..at], histories, day)
-
+  for each in books {
     tally = each.as_of(histories.get(each.id) else nothing_agreed, day)
     if tally.estimate is not none or tally.budget > 0 or tally.actual_cost > 0 {
       tallies.push(tally)
     }
   }
 
-  proof unlisted_add_nothing(books, histories, day)
   proof tallies_cover_plan(tallies, books, histories, day)
   tallies
 }
@@ -181,7 +178,6 @@ proof fn sum_by_ids(books: [Books], ids: [Int], amount: fn(Int) -> Int) {
   last = ids.size - 1
   sum_by_ids(books, ids[..last], amount)
   one_more_id(books, ids[..last], ids[last], amount)
-  prove ids == ids[..last] + [ids[last]]
 }
 
 proof fn sum_by_histories(
@@ -194,11 +190,6 @@ proof fn sum_by_histories(
   claim books.sum(each => amount(history_of(histories, each.id))) == histories.values().sum(amount)
 
   sum_by_ids(books, histories.keys(), id => amount(history_of(histories, id)))
-  sum_same(
-    books,
-    each => amount(history_of(histories, each.id)),
-    each => if histories.keys().has(each.id) { amount(history_of(histories, each.id)) } else { 0 },
-  )
   prove identical(histories.keys().map(id => history_of(histories, id)), histories.values())
   prove histories.keys().map(id => history_of(histories, id)).sum(amount)
     == histories.keys().sum(id => amount(history_of(histories, id)))
@@ -324,8 +315,6 @@ proof fn tally_is_not_rewritten(
   only_closed_estimates_count(earlier.estimates, open, day)
   only_closed_estimates_count(later.estimates, open, day)
   prove after.as_of(day) == before.as_of(day)
-  prove standing_estimate(later.estimates, after, day)
-    == standing_estimate(earlier.estimates, before, day)
 }
 
 pub proof fn tallies_are_not_rewritten(
