@@ -2,18 +2,24 @@
 // Any number of copies can share the database.
 //
 // No figure is stored. The database keeps dated facts, ledger.stet loads them, and approvals.stet,
-// plan.stet, forecast.stet and figures.stet work out how things stood on any day. reports.stet and
-// ranking.stet put that in order.
+// plan.stet, spending.stet, forecast.stet, figures.stet and breakdown.stet work out how things
+// stood on any day. reports.stet and ranking.stet put that in order.
 //
 // What must never happen, and what stops it:
-// - A deliverable earns more than its budget, or hours earn anything. There are claims in plan.stet
-//   and figures.stet, and database.stet freezes an accepted deliverable's budget.
-// - A closed week changes. database.stet refuses a fact that's dated in a closed week, and
-//   reports.stet proves that no other fact changes one. model.tests joins the two.
+// - A deliverable earns more than its budget, or hours or estimates earn anything. There are claims
+//   in plan.stet and figures.stet, and database.stet freezes an accepted deliverable's budget.
+// - A closed week changes, in total or by deliverable. database.stet refuses a fact that's dated in
+//   a closed week, and reports.stet proves that no other fact changes one. model.tests joins the
+//   two.
+// - A release changes a closed week. Each keeps the `Method` of forecast that it was closed under,
+//   and releases.tests holds a week of each kind to its exact figures.
+// - The deliverables don't add up to the project, or one is forecast to cost less than it has. See
+//   `adds_up_to` in breakdown.stet, which reports.stet proves of every week.
 // - A project is judged too early, or ranked wrongly. See the claims in forecast.stet and
 //   ranking.stet.
-// - A client sees costs, or someone decides in their place. A statement can only name a table
-//   through access.stet, and main.tests and access.tests try each route.
+// - A client or a developer learns of a cost or an estimate, or someone decides in a client's
+//   place. A statement can only name a table through access.stet, and main.tests and access.tests
+//   try each route.
 // - A revoked token still works. Each kind of caller in access.stet checks it again in the
 //   request's transaction, package.stet rules out the library's own, and accounts.tests tries each
 //   route.
