@@ -1,18 +1,20 @@
 # Notes
 
 ## Open questions for the owner
-None.
+- Is it right that a move stops at closed weeks? The ticket counts a moved cost toward the new deliverable "from the day it was booked", but rule 3 forbids that if the entry's week is closed. So such a move succeeds, closed weeks keep the old deliverable, and every open week gets the new one. A loss that stray hours caused in a closed week stays on show there.
 
 ## Rules that must always hold
 1. A deliverable never earns more than its approved budget.
 2. Logging hours earns nothing. Only work that the client has accepted does.
-3. A closed week never changes, in total or by deliverable, whatever is approved, accepted, estimated, logged or voided later. A release may add figures to a closed week, but never change one.
+3. A closed week never changes, in total or by deliverable, whatever is approved, accepted, estimated, logged, moved or voided later. A release may add figures to a closed week, but never change one.
 4. A project with too little earned value gets no forecast, and is listed as too early to judge.
 5. Partners see every project once, with the worst forecast loss first.
 6. A client never sees rates, hours or costs, or another client's project.
 7. Only a project's own client approves its budgets and accepts its work. The limit is that partners are trusted with clients' tokens: a partner can issue one, and then act in that client's name.
 8. The deliverables' amounts add up to the project's, to the cent, and none is forecast to cost less than it already has.
 9. An estimate earns nothing, and no client or developer can learn anything of an estimate or a cost.
+10. A move never changes a project's actual cost or earned value, in any week.
+11. On any day that an entry's cost counts, it counts toward exactly one deliverable.
 
 ## Other rules
 - A loss is the forecast cost less the approved budget, which is taken to be what the client pays. Clients see budgets, since they approve them.
@@ -33,6 +35,9 @@ None.
 - An approved change ends the estimates of the deliverables that it names, even if it was proposed before them or leaves their terms as they were.
 - Hours cost the developer's rate at the time of logging, to the nearest cent, even if they're late or re-entered. A developer with no rate can't log any.
 - Hours for a closed week, or for before the project's first, count on the day they're logged. Voiding an entry of a closed week likewise takes its cost off on the day of voiding.
+- Whoever may void an entry may move it to any deliverable of its project, even one that's accepted or has no budget. Only its deliverable changes: it keeps its cost, and estimates stay as they are.
+- A moved cost counts toward its new deliverable from the day it was booked, or from the Monday of the first open week if that's later. Voiding it then takes it off the new one.
+- A voided entry can't be moved, even to where it is. A move to a deliverable that isn't the project's gives 400, even if the entry is voided.
 - Hours may be dated one day ahead, for time zones, and then count today.
 - Developers see their own hours and the client's view of progress, but no rates or costs. Managers see their projects' costs.
 - The first partner's only token is `ADMIN_TOKEN`. A request to replace or revoke it gives 409, so change the setting.
