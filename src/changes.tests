@@ -77,3 +77,18 @@ test "only a manager proposes, and that approves and accepts nothing" {
     expect shop.client.api.get("{shop.path}/deliverables").body == before
   })
 }
+
+// Nor can it always try it as an outsider. No change is pending here, so only who asks is wrong.
+test "nobody from another project can propose a change" {
+  with_server(() => {
+    (shop, game) = (start_project("shop"), start_project("game"))
+    lines = [line(shop.plan(250, 1, 5), 900, 1, 5)]
+    before = shop.manager.api.get("{shop.path}/changes").body
+    for person in [game.manager, game.client, game.developer] {
+      expect Job { ..shop, manager: person }.propose(lines).status() == 404
+      expect shop.manager.api.get("{shop.path}/changes").body == before
+    }
+
+    expect shop.propose(lines).status() == 201
+  })
+}
