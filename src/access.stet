@@ -291,7 +291,8 @@ pub fn lines_to_propose(manager: Manager) -> sql.Writable<ChangeLines, sql.Every
 }
 
 // ## Time entries
-// These hold costs. Reach them only through `entries_of`, which can't be called for a client.
+// These hold costs, and so do the shares that moved entries leave in closed weeks. Reach them only
+// through `entries_of` and `closed_shares_of`, which can't be called for a client.
 
 pub type TimeEntries {}
 TimeEntries is tables.Shared { name = "time_entry" }
@@ -313,6 +314,21 @@ fn entries_of(participant: Participant) -> sql.Writable<TimeEntries, sql.Everyon
   rows = TimeEntries.rows().restrict_to("project_id = {participant.project.id}")
   if participant.role is :manager | :partner { return rows }
   rows.restrict_to("developer_id = {participant.account_id}")
+}
+
+pub type ClosedShares {}
+ClosedShares is tables.Shared { name = "closed_share" }
+
+pub fn all_closed_shares(manager: Manager) -> sql.Rows<ClosedShares> {
+  closed_shares_of(manager.on).read_only()
+}
+
+fn closed_shares_of(participant: Participant) -> sql.Writable<ClosedShares, sql.Everyone> {
+  proved require participant.role is not :client
+
+  rows = ClosedShares.rows().restrict_to("project_id = {participant.project.id}")
+  if participant.role is :manager | :partner { return rows }
+  rows.restrict_to("entry_id in (select id from {entries_of(participant)})")
 }
 
 // ## Estimates

@@ -285,5 +285,86 @@ pub Migrations is db.Schema {
     ),
     db_rules.on_update("estimate_is_final", "estimate", "false"),
     db_rules.on_delete("estimate_is_kept", "estimate", "false"),
+    // An entry's cost counts toward its deliverable from `counts_from`, or if that's null from
+    // `booked_on`. Any days before that are closed, and each is in one of the entry's closed
+    // shares, which ends before its `counts_until`. An older build would put them all on the new
+    // deliverable.
+    db.step("add_counts_from", "alter table time_entry add counts_from date").block_rollback(),
+    db.step(
+      "create_closed_share",
+      """
+        create table closed_share (
+          entry_id bigint not null references time_entry,
+          project_id bigint not null,
+          deliverable_id bigint not null,
+          cost numeric(12, 2) not null,
+          counts_from date not null,
+          counts_until date not null check (counts_until > counts_from),
+          primary key (entry_id, counts_until),
+          foreign key (project_id, deliverable_id) references deliverable (project_id, id));
+        create index closed_share_by_deliverable
+          on closed_share (project_id, deliverable_id) include (counts_from, counts_until, cost)
+        """,
+    ),
+    db.step(
+      "index_time_entry_costs",
+      """
+        create index concurrently if not exists time_entry_costs
+        on time_entry (project_id, deliverable_id) include (booked_on, counts_from, reversed_on, cost)
+        """,
+    ),
+    db.step(
+      "drop_time_entry_by_deliverable",
+      "drop index concurrently if exists time_entry_by_deliverable",
+    ),
+    db_rules.on_insert("entry_starts_unmoved", "time_entry", "new.counts_from is null"),
+    db_rules.on_update(
+      "entry_is_only_moved_or_reversed",
+      "time_entry",
+      """
+        new.id = old.id and new.project_id = old.project_id and new.developer_id = old.developer_id
+        and new.worked_on = old.worked_on and new.hours = old.hours
+        and new.cost = old.cost and new.booked_on = old.booked_on
+        and old.reversed_on is null
+        and (new.reversed_on is null
+          or new.reversed_on >= (select first_open_week from project where id = new.project_id))
+        """,
+    ),
+    db_rules.on_update(
+      "moved_from_first_open_day",
+      "time_entry",
+      """
+        (new.deliverable_id = old.deliverable_id
+          and new.counts_from is not distinct from old.counts_from)
+        or coalesce(new.counts_from, new.booked_on)
+          = greatest(new.booked_on, (select first_open_week from project where id = new.project_id))
+        """,
+    ),
+    // These two and closed_share's key leave an entry no day with two deliverables, or with none.
+    db_rules.on_update(
+      "move_leaves_closed_share",
+      "time_entry",
+      """
+        coalesce(new.counts_from, new.booked_on) = coalesce(old.counts_from, old.booked_on)
+        or exists (
+          select 1 from closed_share
+          where entry_id = new.id and deliverable_id = old.deliverable_id and cost = old.cost
+            and counts_from = coalesce(old.counts_from, old.booked_on)
+            and counts_until = new.counts_from)
+        """,
+    ),
+    db_rules.on_insert(
+      "share_comes_with_move",
+      "closed_share",
+      """
+        new.counts_until
+          = (select counts_from from time_entry where id = new.entry_id and counts_from > booked_on)
+        """,
+    ),
+    db_rules.on_update("share_is_final", "closed_share", "false"),
+    db_rules.on_delete("share_is_kept", "closed_share", "false"),
+    // The rules above take over from these.
+    db_rules.drop("entry_is_only_reversed"),
+    db_rules.drop("entry_keeps_its_deliverable"),
   ]
 }

@@ -56,9 +56,12 @@ test "the database itself guards closed weeks, earned budgets and the client's s
       "insert into change_line values (1, 1, 2, 5, '2027-03-01', '2027-03-01')",
     )
     expect_stopped_by("entry_is_kept", "delete from time_entry")
-    expect_stopped_by("entry_is_only_reversed", "update time_entry set reversed_on = '2027-03-07'")
     expect_stopped_by(
-      "entry_keeps_its_deliverable",
+      "entry_is_only_moved_or_reversed",
+      "update time_entry set reversed_on = '2027-03-07'",
+    )
+    expect_stopped_by(
+      "moved_from_first_open_day",
       "update time_entry set reversed_on = '2027-03-08', deliverable_id = {cart}",
     )
     expect_stopped_by(
@@ -92,6 +95,85 @@ test "the database itself guards closed weeks, earned budgets and the client's s
 
     shop.deliver(cart)
     expect_stopped_by("earned_budget_is_final", approval(3, by: 4, on: "2027-03-08"))
+  })
+}
+
+// Moves entry 1 to deliverable 2 from that day, and leaves a share on another.
+fn move_leaving(deliverable_id: Int, cost: Int, from: Int, until: Int, day: Int) -> sql.Statement {
+  """
+    with kept as (
+      insert into closed_share
+      values (1, 1, {deliverable_id}, {cost}, {march(from)}, {march(until)}))
+    update time_entry set deliverable_id = 2, counts_from = {march(day)} where id = 1
+    """
+}
+
+test "the database lets an entry move only if its closed days stay where they were" {
+  with_server(() => {
+    // Entries 1 and 2 are on deliverable 1, and each costs 400. The second is in the open week.
+    shop = start_project("shop")
+    (login, cart) = (shop.add_deliverable("Login"), shop.add_deliverable("Cart"))
+    pass_days(1)
+    _ = shop.log(login, day: 2, hours: 8)
+    pass_days(8)
+    _ = shop.log(login, day: 9, hours: 8)
+    expect shop.close_week(1).status() == 204
+    closed = shop.costs_of_week(1).body
+
+    for day in [7, 9] {
+      expect_stopped_by("moved_from_first_open_day", move_leaving(login, 400, 2, day, day))
+    }
+
+    expect_stopped_by(
+      "move_leaves_closed_share",
+      "update time_entry set deliverable_id = {cart}, counts_from = '2027-03-08' where id = 1",
+    )
+    for (id, cost, from) in [(cart, 400, 2), (login, 399, 2), (login, 400, 1), (login, 400, 3)] {
+      expect_stopped_by("move_leaves_closed_share", move_leaving(id, cost, from, until: 8, day: 8))
+    }
+
+    send("update time_entry set deliverable_id = {cart}, counts_from = booked_on where id = 2")
+    for (id, until) in [(1, 8), (2, 9)] {
+      expect_stopped_by(
+        "share_comes_with_move",
+        "insert into closed_share values ({id}, 1, 1, 400, '2027-03-02', {march(until)})",
+      )
+    }
+
+    expect_stopped_by(
+      "entry_starts_unmoved",
+      """
+        insert into time_entry
+        values (9, 1, 3, 1, '2027-03-08', 1, 50, '2027-03-08', null, '2027-03-09')
+        """,
+    )
+
+    send(move_leaving(login, 400, from: 2, until: 8, day: 8))
+    expect shop.costs_of_week(1).body == closed
+    expect shop.costs().int_at("deliverables.size") == 1
+    expect shop.costs().json_at("deliverables.0.actual_cost") == "800.00"
+
+    expect_stopped_by("share_is_final", "update closed_share set cost = 5")
+    expect_stopped_by("share_is_kept", "delete from closed_share")
+  })
+}
+
+test "the database keeps all of an entry but its deliverable, and that too once it's voided" {
+  with_server(() => {
+    shop = start_project("shop")
+    (login, cart) = (shop.add_deliverable("Login"), shop.add_deliverable("Cart"))
+    id = shop.log(login, day: 1, hours: 8).int_at("id")
+    rule = "entry_is_only_moved_or_reversed"
+    expect_stopped_by(rule, "update time_entry set id = 9")
+    expect_stopped_by(rule, "update time_entry set developer_id = 1")
+    expect_stopped_by(rule, "update time_entry set worked_on = worked_on + 1")
+    expect_stopped_by(rule, "update time_entry set booked_on = booked_on + 1")
+    expect_stopped_by(rule, "update time_entry set hours = 9")
+    expect_stopped_by(rule, "update time_entry set cost = 9")
+
+    expect shop.void(id).status() == 204
+    expect_stopped_by(rule, "update time_entry set deliverable_id = {cart}")
+    expect_stopped_by(rule, "update time_entry set reversed_on = null")
   })
 }
 

@@ -53,15 +53,20 @@ data BooksRow is Row {
 // Every figure is as of a Sunday or of the report's own day. So this stops at that day, and gives a
 // deliverable one cost and its last estimate for each week, however many rows it has.
 fn books(manager: Manager, edit tx: Tx, weeks: Timeline) -> List<Books> {
-  entries = access.all_entries(manager)
+  (entries, shares) = (access.all_entries(manager), access.all_closed_shares(manager))
   rows = tx.all<BooksRow>("""
     select id, name, costs, estimates from {access.deliverables(manager.on)}
     cross join lateral (
       select coalesce(json_agg(weekly order by day), '[]') as costs from (
         select max(day) as day, sum(amount) as amount from (
-          select deliverable_id, booked_on as day, cost as amount from {entries}
+          select deliverable_id, coalesce(counts_from, booked_on) as day, cost as amount
+          from {entries}
           union all
           select deliverable_id, reversed_on, -cost from {entries} where reversed_on is not null
+          union all
+          select deliverable_id, counts_from, cost from {shares}
+          union all
+          select deliverable_id, counts_until, -cost from {shares}
         ) movement
         where deliverable_id = deliverable.id and day <= {weeks.as_of()}
         group by (day - {weeks.first_week}::date) / 7) weekly) spent

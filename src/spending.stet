@@ -4,8 +4,8 @@ import time { Date }
 import ./plan { History, Item, agree_on, history_of, nothing_agreed }
 import ./values { Budget, EstimatedCost, Money }
 
-// The labor that was booked in one week, less what was reversed in it. `day` is the last that had
-// either.
+// The labor that was booked or moved to a deliverable in one week, less what was reversed or moved
+// away in it. `day` is the last that had any of those.
 pub data Cost is Json { day: Date, amount: Money }
 
 // One with no `final_cost` is a withdrawal. `revisions` is how many approvals the deliverable had
