@@ -319,6 +319,10 @@ fn entries_of(participant: Participant) -> sql.Writable<TimeEntries, sql.Everyon
 pub type ClosedShares {}
 ClosedShares is tables.Shared { name = "closed_share" }
 
+pub fn closed_shares(employee: Employee) -> sql.Writable<ClosedShares, sql.Everyone> {
+  closed_shares_of(employee.on)
+}
+
 pub fn all_closed_shares(manager: Manager) -> sql.Rows<ClosedShares> {
   closed_shares_of(manager.on).read_only()
 }

@@ -1,6 +1,8 @@
 import keys
-import server/scenarios { Reply }
-import ./scenes { Job, give_rate, line, partner, pass_days, start_project, test_keys, with_server }
+import server/scenarios
+import ./scenes {
+  Job, give_rate, line, listed, partner, pass_days, start_project, test_keys, totals, with_server,
+}
 
 with scenarios
 with Keys, keys.KeyChecks = test_keys()
@@ -9,23 +11,6 @@ with Keys, keys.KeyChecks = test_keys()
 const login = 1
 const cart = 2
 const search = 3
-
-// Returns each deliverable's name, followed by those fields.
-fn listed(costs: Reply, fields: [Str]) -> List<Text> {
-  List.filled_by(costs.int_at("deliverables.size"), at => {
-    values = fields.map(field => costs.json_at("deliverables.{at}.{field}").replace(".00", ""))
-    "{costs.text_at("deliverables.{at}.name")} {values.join(" ")}"
-  })
-}
-
-// Returns the actual cost, final cost, loss and overspent that the figures and the portfolio give.
-fn totals(shop: Job) -> Text {
-  shown = shop.figures()
-  expect partner().get("/portfolio").json_at("ranked.0.figures") == shown.json_at("current")
-  ["actual_cost", "forecast.final_cost", "forecast.loss", "overspent"]
-    .map(field => shown.json_at("current.{field}").replace(".00", ""))
-    .join(" ")
-}
 
 fn on_budget() -> Job {
   shop = start_project("shop")

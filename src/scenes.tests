@@ -119,12 +119,38 @@ pub fn Job.void(self, entry_id: Int) -> Reply {
   @developer.api.post("{@path}/hours/{entry_id}/void", "")
 }
 
+pub fn Job.move_as(self, api: TestClient, entry_id: Int, deliverable_id: Int) -> Reply {
+  body = json.object().put("deliverable_id", deliverable_id).finish()
+  api.post("{@path}/hours/{entry_id}/move", body)
+}
+
+pub fn Job.move(self, entry_id: Int, deliverable_id: Int) -> Reply {
+  @move_as(@manager.api, entry_id, deliverable_id)
+}
+
 pub fn Job.figures(self) -> Reply { @manager.api.get("{@path}/figures") }
 
 pub fn Job.costs(self) -> Reply { @manager.api.get("{@path}/costs") }
 
 pub fn Job.costs_of_week(self, monday: Int) -> Reply {
   @manager.api.get("{@path}/weeks/{march(monday)}/costs")
+}
+
+// Returns each deliverable's name, followed by those fields.
+pub fn listed(costs: Reply, fields: [Str]) -> List<Text> {
+  List.filled_by(costs.int_at("deliverables.size"), at => {
+    values = fields.map(field => costs.json_at("deliverables.{at}.{field}").replace(".00", ""))
+    "{costs.text_at("deliverables.{at}.name")} {values.join(" ")}"
+  })
+}
+
+// Returns the actual cost, final cost, loss and overspent that the figures and the portfolio give.
+pub fn totals(shop: Job) -> Text {
+  shown = shop.figures()
+  expect partner().get("/portfolio").json_at("ranked.0.figures") == shown.json_at("current")
+  ["actual_cost", "forecast.final_cost", "forecast.loss", "overspent"]
+    .map(field => shown.json_at("current.{field}").replace(".00", ""))
+    .join(" ")
 }
 
 pub fn Job.estimate(self, id: Int, final_cost: Int) -> Reply {

@@ -1,0 +1,154 @@
+import keys
+import server/scenarios
+import ./scenes {
+  Job, add_person, give_rate, line, listed, partner, pass_days, start_project, test_keys, totals,
+  with_server,
+}
+
+with scenarios
+with Keys, keys.KeyChecks = test_keys()
+
+// The deliverables' ids.
+const login = 1
+const cart = 2
+const search = 3
+
+// The entries' ids.
+const stray = 2
+const cart_hours = 3
+
+// The project is on budget, but five hours of Cart's were logged on Login, which is accepted.
+fn with_stray_hours() -> Job {
+  shop = start_project("shop")
+  give_rate(shop.developer, 100)
+  expect ["Login", "Cart", "Search"].map(name => shop.add_deliverable(name))
+    == [login, cart, search]
+  shop.agree([line(login, 1000, 1, 5), line(cart, 3000, 1, 20), line(search, 2000, 1, 20)])
+  _ = shop.log(login, day: 1, hours: 10)
+  expect shop.log(login, day: 1, hours: 5).int_at("id") == stray
+  expect shop.log(cart, day: 0, hours: 20).int_at("id") == cart_hours
+  shop.deliver(login)
+  expect totals(shop) == "3500 9000 3000 500"
+  shop
+}
+
+fn spent(shop: Job) -> List<Text> { listed(shop.costs(), ["actual_cost"]).sorted() }
+
+fn spent_by_week(shop: Job, monday: Int) -> List<Text> {
+  listed(shop.costs_of_week(monday), ["actual_cost"]).sorted()
+}
+
+fn hours_of(shop: Job) -> Text { shop.manager.api.get("{shop.path}/hours").body }
+
+test "an entry takes its cost wherever it's moved, until it's voided" {
+  with_server(() => {
+    shop = with_stray_hours()
+    expect shop.move(stray, cart).status() == 204
+    expect spent(shop) == ["Cart 2500", "Login 1000", "Search 0"]
+    expect totals(shop) == "3500 6000 0 0"
+    expect shop.figures().json_at("current.earned_value") == "1000.00"
+
+    // It keeps its cost at a new rate, and all else that's listed.
+    before = hours_of(shop)
+    give_rate(shop.developer, 150)
+    expect shop.move_as(shop.developer.api, stray, search).status() == 204
+    expect spent(shop) == ["Cart 2000", "Login 1000", "Search 500"]
+    entry = `{"id":2,"developer_id":3,"deliverable_id":`
+    expect before.contains(entry + "2,")
+    expect hours_of(shop) == before.replace(entry + "2,", entry + "3,")
+    expect not before.contains("counts_from")
+
+    extras = shop.add_deliverable("Extras")
+    expect shop.move_as(partner(), cart_hours, extras).status() == 204
+    expect listed(shop.costs(), ["overspent"])[0] == "Extras 2000"
+    expect totals(shop) == "3500 8000 2000 2000"
+    expect shop.move_as(partner(), cart_hours, cart).status() == 204
+    expect spent(shop) == ["Cart 2000", "Login 1000", "Search 500"]
+    expect totals(shop) == "3500 6000 0 0"
+
+    for _ in 0..2 {
+      expect shop.move(stray, login).status() == 204 and totals(shop) == "3500 9000 3000 500"
+    }
+
+    expect shop.void(stray).status() == 204
+    for id in [cart, login] {
+      refusal = shop.move(stray, id)
+      expect refusal.status() == 409 and refusal.text_at("code") == "already_voided"
+    }
+
+    expect spent(shop) == ["Cart 2000", "Login 1000", "Search 0"]
+    expect totals(shop) == "3000 6000 0 0"
+  })
+}
+
+test "a move reaches back into a week that's over but still open" {
+  with_server(() => {
+    shop = with_stray_hours()
+    pass_days(7)
+    expect shop.move(stray, cart).status() == 204
+    for at, monday in [1, 8] {
+      expect spent_by_week(shop, monday) == ["Cart 2500", "Login 1000", "Search 0"]
+      expect shop.figures().json_at("weeks.{at}.totals.forecast.final_cost") == "6000.00"
+    }
+  })
+}
+
+test "each closed week keeps the deliverable that it had, and every open week gets the new one" {
+  with_server(() => {
+    shop = with_stray_hours()
+    pass_days(16)
+    expect shop.close_week(1).status() == 204
+    closed = (shop.figures().json_at("weeks.0"), shop.costs_of_week(1).body)
+
+    expect shop.move_as(shop.developer.api, stray, search).status() == 204
+    expect shop.move(stray, cart).status() == 204 and totals(shop) == "3500 6000 0 0"
+    expect spent_by_week(shop, 8) == ["Cart 2500", "Login 1000", "Search 0"]
+    expect shop.manager.api.get("{shop.path}/hours").text_at("items.1.booked_on") == "2027-03-01"
+
+    expect shop.close_week(8).status() == 204 and shop.move(stray, search).status() == 204
+    expect spent(shop) == ["Cart 2000", "Login 1000", "Search 500"]
+    expect shop.void(stray).status() == 204
+    expect spent(shop) == ["Cart 2000", "Login 1000", "Search 0"]
+
+    expect spent_by_week(shop, 8) == ["Cart 2500", "Login 1000", "Search 0"]
+    expect (shop.figures().json_at("weeks.0"), shop.costs_of_week(1).body) == closed
+  })
+}
+
+test "a move leaves estimates as they are" {
+  with_server(() => {
+    shop = with_stray_hours()
+    expect shop.estimate(cart, 3300).status() == 204 and shop.estimate(search, 1800).status() == 204
+    expect shop.move(cart_hours, search).status() == 204
+    expect listed(shop.costs(), ["estimate", "forecast.final_cost"])
+      == ["Login null 1500", "Cart 3300 3300", "Search 1800 2000"]
+  })
+}
+
+test "whoever may void an entry may move it within its project, and a refusal changes nothing" {
+  with_server(() => {
+    shop = start_project("shop")
+    give_rate(shop.developer, 100)
+    expect ["Login", "Cart"].map(name => shop.add_deliverable(name)) == [login, cart]
+    id = shop.log(login, day: 1, hours: 24).int_at("id")
+    (game, eve) = (start_project("game"), add_person("eve", "developer"))
+    level = game.add_deliverable("Level")
+    foreign_entry = game.log(level, day: 1, hours: 1).int_at("id")
+    expect shop.manager.api.put("{shop.path}/developers/{eve.id}", "").status() == 204
+    expect shop.manager.api.delete("{shop.path}/developers/{shop.developer.id}").status() == 204
+
+    expect shop.move(id, cart).status() == 204 and spent(shop) == ["Cart 2400"]
+    before = (hours_of(shop), hours_of(game))
+
+    expect shop.move(id, level).status() == 400 and shop.move(id, 99).status() == 400
+    expect shop.manager.api.post("{shop.path}/hours/{id}/move", `{}`).status() == 400
+    expect shop.move_as(shop.client.api, id, login).status() == 403
+    for person in [eve, game.manager, shop.developer] {
+      for to in [login, cart] { expect shop.move_as(person.api, id, to).status() == 404 }
+    }
+
+    expect shop.move(99, login).status() == 404
+    expect shop.move_as(partner(), foreign_entry, login).status() == 404
+    expect (hours_of(shop), hours_of(game)) == before and spent(shop) == ["Cart 2400"]
+  })
+}
