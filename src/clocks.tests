@@ -2,7 +2,7 @@
 // request that reaches a copy whose clock is behind.
 import keys
 import server/scenarios { move_clock }
-import ./scenes { Job, line, partner, start_project, test_keys, with_server }
+import ./scenes { Job, line, listed, partner, start_project, test_keys, with_server }
 
 with scenarios
 with Keys, keys.KeyChecks = test_keys()
@@ -121,6 +121,24 @@ test "an approval on a slow clock ends an estimate, and its date doesn't give th
   })
 }
 
+test "a move on a clock that's still in a closed week leaves that week as it was" {
+  with_server(() => {
+    shop = start_project("shop")
+    (login, cart) = (shop.add_deliverable("Login"), shop.add_deliverable("Cart"))
+    stray = shop.log(login, day: 1, hours: 8).int_at("id")
+    move_clock(24h * 7)
+    expect shop.close_week(1).status() == 204
+    closed = shop.costs_of_week(1).body
+
+    move_clock(-10h)
+    expect shop.move(stray, cart).status() == 204 and shop.costs().body == closed
+
+    move_clock(10h)
+    expect shop.costs_of_week(1).body == closed
+    expect listed(shop.costs(), ["actual_cost"]) == ["Cart 400"]
+  })
+}
+
 // ## Any writes, on any clocks
 
 type Work = Int where 0 <= it < 2
@@ -134,6 +152,7 @@ type Write =
   | estimate(Work, Hundreds)
   | log
   | void
+  | move(Work)
   | close_last_week
 
 // `today` is what the server's clock says, numbered as for `march`.
@@ -171,6 +190,7 @@ fn Done.send(edit self, job: Job, write: Write) {
     }
     :log => @entries.push(job.log(@work[0].id, @today, hours: 1).int_at("id"))
     :void => if @entries.pop() is some(id) { expect job.void(id).status() == 204 }
+    :move(at) => for id in @entries { expect job.move(id, @work[at].id).status() == 204 }
     :close_last_week => if @today > 7 {
       expect job.close_week((@today - 8) / 7 * 7 + 1).status() == 204
     }

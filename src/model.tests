@@ -24,6 +24,7 @@ type Step =
   | estimate(Work, Small)
   | withdraw_estimate(Work)
   | void(Small)
+  | move(Small, Work)
   | set_rate(Small)
   | close_week(Small)
 
@@ -124,6 +125,20 @@ fn Model.log(edit self, job: Job, work: Work, day: Int) {
   @entries.push(Entry { id: reply.int_at("id"), work, day, week, cost })
 }
 
+// The cost changes sides in every week that has it and isn't closed.
+fn Model.move(edit self, job: Job, pick: Int, to: Work) {
+  entry = copy @entries[pick]
+  expect job.move(entry.id, @work[to].id).status() == 204
+  @entries[pick].work = to
+  @work[entry.work].cost -= entry.cost
+  @work[to].cost += entry.cost
+  for at, edit week in @ended_weeks {
+    if at < entry.week or at < @closed_weeks { continue }
+    week.work[entry.work].cost -= entry.cost
+    week.work[to].cost += entry.cost
+  }
+}
+
 fn Model.take_step(edit self, job: Job, step: Step) {
   match step {
     :pass_days(days) => {
@@ -167,6 +182,7 @@ fn Model.take_step(edit self, job: Job, step: Step) {
       expect job.void(entry.id).status() == 204
       _ = @book(entry.work, entry.week, -entry.cost)
     }
+    :move(pick, to) => if not @entries.is_empty() { @move(job, pick % @entries.size, to) }
     :set_rate(rate) => {
       @rate = 37 * rate
       give_rate(job.developer, @rate)
@@ -286,5 +302,24 @@ test "the reports agree with a plain model, and closed weeks never change" (
   var steps = before.list()
   steps.extend([:pass_days(6), :close_week(0)])
   steps.extend(after)
+  play(steps)
+}
+
+// Among all the other steps, one entry would seldom be moved on both sides of several closings.
+data Round { days: Small, week: Small, moves: [(Small, Work); 3], logged: Work, voided: Small? }
+type Rounds = List<Round> where 3 <= it.size <= 5
+
+test "so they do when a few entries are moved again and again, as weeks close" (rounds: Rounds) {
+  set_time_limit(5m)
+  var steps: List<Step> = [
+    :agree(Wish { work: 0, hundreds: 5, starts_in: 5, days: 1 }),
+    :deliver(0),
+  ]
+  for round in rounds {
+    steps.extend([:log(round.logged, round.days), :pass_days(round.days), :close_week(round.week)])
+    for (pick, to) in round.moves { steps.push(:move(pick, to)) }
+    if round.voided is some(pick) { steps.push(:void(pick)) }
+  }
+
   play(steps)
 }
