@@ -17,10 +17,11 @@ fn start_work(job: Job) -> List<Int> {
   work
 }
 
-// Takes every deliverable far over its budget, at a new rate and with a correction.
+// Takes every deliverable far over its budget, at a new rate and with corrections.
 fn overspend(job: Job, work: [Int], rate: Int) -> Reply {
   give_rate(job.developer, rate)
   for id in work { expect job.log(id, day: 1, hours: 5).status() == 201 }
+  expect job.move(job.log(work[0], day: 1, hours: 1).int_at("id"), work[3]).status() == 204
   job.void(job.log(work[0], day: 1, hours: 3).int_at("id"))
 }
 

@@ -62,7 +62,7 @@ test "of proposals or decisions that are made at once, only one stands" {
   })
 }
 
-// main.tests can't always try this route, since a second proposal has to wait for the first.
+// Whether main.tests can try this route depends on the requests that it happens to find.
 test "only a manager proposes, and that approves and accepts nothing" {
   with_server(() => {
     shop = start_project("shop")
@@ -78,7 +78,7 @@ test "only a manager proposes, and that approves and accepts nothing" {
   })
 }
 
-// Nor can it always try it as an outsider. No change is pending here, so only who asks is wrong.
+// No change is pending here, so only who asks is wrong.
 test "nobody from another project can propose a change" {
   with_server(() => {
     (shop, game) = (start_project("shop"), start_project("game"))

@@ -1,6 +1,8 @@
 // Tests that find each route by themselves, including any that's added later.
 import keys
+import sql
 import server/access_test { Customer }
+import server/db { Schema }
 import server/request_search
 import server/scenarios { move_clock }
 import server/test_db
@@ -17,13 +19,13 @@ const client_decisions: List<Text> = [
 ]
 
 // Makes a project with work in every state. Its first week is closed, and its second is over.
-fn set_up_project(name: Str) -> Customer {
+fn set_up_project(name: Str, leaves_change_pending: Bool) -> Customer {
   job = start_project(name)
   (manager, client) = (job.manager.api, job.client.api)
   work = [1, 2, 3, 4].map(number => job.add_deliverable("{name} feature {number}"))
   job.agree(work.map(id => line(id, 250, 1, 10)))
   _ = job.void(job.log(work[0], day: 1, hours: 2).int_at("id"))
-  _ = job.log(work[0], day: 1, hours: 1)
+  stray = job.log(work[0], day: 1, hours: 1).int_at("id")
   _ = partner().put(job.path, project_body(name, job.manager, job.client))
   job.deliver(work[0])
   for id in work[2..] { _ = job.estimate(id, 400) }
@@ -35,13 +37,14 @@ fn set_up_project(name: Str) -> Customer {
   expect manager.post("{job.path}/weeks/{first_week}/close", "").status() == 204
   expect manager.get("{job.path}/weeks/{first_week}/costs").status() == 200
   _ = job.log(work[1], day: 1, hours: 1)
+  expect job.move(stray, work[1]).status() == 204
   _ = client.post("{job.path}/deliverables/{work[2]}/reject", `{"feedback":"Too slow"}`)
   for (person, answer) in [(client, "reject"), (manager, "withdraw")] {
     id = job.propose([line(work[3], 900, 1, 12)]).int_at("id")
     expect person.post("{job.path}/changes/{id}/{answer}", "").status() == 204
   }
 
-  _ = job.propose([line(work[3], 300, 1, 12)])
+  if leaves_change_pending { _ = job.propose([line(work[3], 300, 1, 12)]) }
 
   // So that these lists have a second page.
   _ = partner().post("/projects", project_body("{name} again", job.manager, job.client))
@@ -80,12 +83,32 @@ fn set_up_project(name: Str) -> Customer {
   }
 }
 
+// The access test knows a row only by its id. If tables shared ids, it could take one project's own
+// deliverable for another's entry, and report a leak.
+fn with_distinct_ids(scene: fn()) {
+  inserts: List<Sql> = [
+    "alter sequence project_id_seq restart with 1001",
+    "alter sequence deliverable_id_seq restart with 2001",
+    "alter sequence change_request_id_seq restart with 3001",
+    "alter sequence time_entry_id_seq restart with 4001",
+  ]
+
+  test_db.run(main, database.Migrations.steps, inserts: inserts, scene)
+}
+
 test "each route keeps projects apart, and refuses the wrong roles" {
   set_time_limit(10m)
-  access_test.run(with_server, set_up_project, read_rows: test_db.rows, [
-    // The agency has one pool of developers.
-    :shared_input("PUT /projects/:project/developers/:id", "id"),
-  ])
+
+  // A pending change would keep it from trying proposals. It makes its own to decide on.
+  access_test.run(
+    with_distinct_ids,
+    name => set_up_project(name, leaves_change_pending: false),
+    read_rows: test_db.rows,
+    [
+      // The agency has one pool of developers.
+      :shared_input("PUT /projects/:project/developers/:id", "id"),
+    ],
+  )
 }
 
 // Each seed takes about 20 seconds.
@@ -93,5 +116,10 @@ type FewSeeds = request_search.Seed where it < 16
 
 test "no request panics or breaks one of the database's rules" (seed: FewSeeds) {
   set_time_limit(10m)
-  request_search.run(with_server, seed, set_up_project, requests: 3000)
+  request_search.run(
+    with_server,
+    seed,
+    name => set_up_project(name, leaves_change_pending: true),
+    requests: 3000,
+  )
 }

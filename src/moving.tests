@@ -1,4 +1,5 @@
 import keys
+import tasks
 import server/scenarios
 import ./scenes {
   Job, add_person, give_rate, line, listed, partner, pass_days, start_project, test_keys, totals,
@@ -150,5 +151,56 @@ test "whoever may void an entry may move it within its project, and a refusal ch
     expect shop.move(99, login).status() == 404
     expect shop.move_as(partner(), foreign_entry, login).status() == 404
     expect (hours_of(shop), hours_of(game)) == before and spent(shop) == ["Cart 2400"]
+  })
+}
+
+test "moves that race with each other, a voiding and a closing never lose or double a cost" {
+  set_time_limit(5m)
+  with_server(() => {
+    shop = with_stray_hours()
+    pass_days(14)
+    expect shop.close_week(1).status() == 204
+    (first_week, is_voided) = (shop.costs_of_week(1).body, each(false, true))
+
+    replies = simulate(only: [], () => tasks.map_index(4, at => match at {
+      0 => shop.move(stray, cart)
+      1 => shop.move_as(shop.developer.api, stray, search)
+      2 => if is_voided { shop.void(stray) } else { shop.move(stray, login) }
+      else => {
+        expect shop.close_week(8).status() == 204
+        shop.costs_of_week(8)
+      }
+    }))
+
+    expect replies[2].status() == 204
+    for reply in replies[..2] {
+      expect reply.status() == 204 or (is_voided and reply.text_at("code") == "already_voided")
+    }
+
+    expect shop.costs_of_week(1).body == first_week
+    expect shop.costs_of_week(8).body == replies[3].body
+    with_stray_on: [List<Text>; 3] = [
+      ["Cart 2000", "Login 1500", "Search 0"],
+      ["Cart 2500", "Login 1000", "Search 0"],
+      ["Cart 2000", "Login 1000", "Search 500"],
+    ]
+    expect with_stray_on.has(spent_by_week(shop, 8))
+
+    now_on = shop.manager.api.get("{shop.path}/hours").int_at("items.1.deliverable_id")
+    expect spent(shop)
+      == if is_voided { ["Cart 2000", "Login 1000", "Search 0"] } else { with_stray_on[now_on - 1] }
+  })
+}
+
+test "a move that's sent again counts once, whatever fails" {
+  set_time_limit(5m)
+  with_server(() => {
+    shop = with_stray_hours()
+    pass_days(7)
+    expect shop.close_week(1).status() == 204
+    _ = simulate(() => shop.move(stray, cart))
+    expect shop.move(stray, cart).status() == 204
+    expect spent_by_week(shop, 1) == ["Cart 2000", "Login 1500", "Search 0"]
+    expect spent(shop) == ["Cart 2500", "Login 1000", "Search 0"]
   })
 }
