@@ -1,6 +1,7 @@
 #!/usr/bin/env python3
 """Fills one project to its quotas with the largest values, and reads it back after a restart.
-Then gives it ten years of weeks, each with a cost and an estimate for every deliverable."""
+Then gives it ten years of weeks, each with a cost and an estimate for every deliverable.
+Every tenth week's entries were moved after it closed."""
 import datetime
 import json
 import os
@@ -100,7 +101,7 @@ def read_back(project, client):
 
 def add_ten_years():
     # No route can write the past, and the database's rules would refuse it.
-    tables = ["project", "change_request", "deliverable", "time_entry", "estimate"]
+    tables = ["project", "change_request", "deliverable", "time_entry", "closed_share", "estimate"]
     past = """
         update project set first_week = first_week - 3640, first_open_week = first_week - 3640;
         update change_request set decided_on = decided_on - 3640;
@@ -109,8 +110,13 @@ def add_ten_years():
           select project_id, deliverable.id, first_week + 7 * week as day
           from project, deliverable, generate_series(0, 519) week;
         insert into time_entry
-          (project_id, deliverable_id, booked_on, worked_on, developer_id, hours, cost)
-          select *, day, 1, 0.01, 1000 from slot;
+          (project_id, deliverable_id, booked_on, worked_on, developer_id, hours, cost, counts_from)
+          select *, day, 1, 0.01, 1000,
+            case when (day - (select first_week from project)) % 70 = 0 then day + 7 end
+          from slot;
+        insert into closed_share
+          select id, project_id, deliverable_id % 500 + 1, cost, booked_on, counts_from
+          from time_entry where counts_from is not null;
         insert into estimate (project_id, deliverable_id, made_on, made_by, revisions, final_cost)
           select *, 1, 40, 5000 from slot;
     """
@@ -129,9 +135,28 @@ def read_ten_years(project):
     lines = call(ADMIN, "GET", f"{project}/weeks/{weeks[499]['week']}/costs")["deliverables"]
     assert sum(line["actual_cost"] for line in lines) == totals["actual_cost"]
     assert len(call(ADMIN, "GET", "/portfolio")["ranked"]) == 1
+    return weeks
+
+
+def move_after_ten_years(project, weeks):
+    last_closed = f"{project}/weeks/{weeks[519]['week']}"
+    call(ADMIN, "POST", f"{last_closed}/close")
+    closed = call(ADMIN, "GET", f"{last_closed}/costs")
+
+    # The first is the costliest entry there can be, and the second is from a closed week.
+    entries = call(ADMIN, "GET", f"{project}/hours?limit=2")["items"]
+    target = min({1, 2, 3} - {entry["deliverable_id"] for entry in entries})
+    for entry in entries:
+        call(ADMIN, "POST", f"{project}/hours/{entry['id']}/move", {"deliverable_id": target})
+
+    assert call(ADMIN, "GET", f"{last_closed}/costs") == closed
+    lines = call(ADMIN, "GET", f"{project}/costs")["deliverables"]
+    costs = {line["id"]: line["actual_cost"] for line in lines}
+    assert costs[target] == 521_000 + 24 * RATE, costs[target]
+    assert sum(costs.values()) == weeks[-1]["totals"]["actual_cost"]
 
 
 filled = with_server(fill)
 with_server(lambda: read_back(*filled))
 add_ten_years()
-with_server(lambda: read_ten_years(filled[0]))
+with_server(lambda: move_after_ten_years(filled[0], read_ten_years(filled[0])))
