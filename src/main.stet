@@ -11,6 +11,9 @@
 // - A closed week changes, in total or by deliverable. database.stet refuses a fact that's dated in
 //   a closed week, and reports.stet proves that no other fact changes one. model.tests joins the
 //   two.
+// - A move changes a project's cost, or leaves a day's on two deliverables or none. moving.stet
+//   proves how it splits an entry's days, database.stet refuses any other split, and model.tests
+//   checks the reports.
 // - A release changes a closed week. Each keeps the `Method` of forecast that it was closed under,
 //   and releases.tests holds a week of each kind to its exact figures.
 // - The deliverables don't add up to the project, or one is forecast to cost less than it has. See
