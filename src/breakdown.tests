@@ -137,6 +137,38 @@ test "on its own day, an estimate ends with an acceptance or an approval that na
   })
 }
 
+test "a finished project costs what it has, and a leftover estimate counts only if work resumes" {
+  with_server(() => {
+    shop = start_project("shop")
+    give_rate(shop.developer, 100)
+    expect ["Login", "Cart"].map(name => shop.add_deliverable(name)) == [login, cart]
+    extras = shop.add_deliverable("Extras")
+    shop.agree([line(login, 1000, 1, 5), line(cart, 1000, 1, 5)])
+    expect shop.estimate(extras, 5000).status() == 204
+    _ = shop.log(login, day: 1, hours: 10)
+    shop.deliver(login)
+    expect totals(shop) == "1000 7000 5000 0"
+
+    _ = shop.log(cart, day: 1, hours: 10)
+    shop.deliver(cart)
+    expect shop.figures().text_at("current.stage") == "finished"
+    expect totals(shop) == "2000 2000 0 0"
+    expect partner().get("/portfolio").json_at("ranked.0.forecast_loss") == "0.00"
+    expect listed(shop.costs(), ["estimate", "forecast.final_cost"])
+      == ["Login null 1000", "Cart null 1000", "Extras 5000 0"]
+
+    _ = shop.log(extras, day: 1, hours: 3)
+    expect listed(shop.costs(), ["estimate", "forecast.final_cost"])[0] == "Extras 5000 300"
+    expect totals(shop) == "2300 2300 300 300"
+
+    pass_days(7)
+    shop.agree([line(shop.add_deliverable("Search"), 2000, 8, 20)])
+    expect shop.figures().text_at("current.stage") == "under_way"
+    expect totals(shop) == "2300 9000 5000 300"
+    expect shop.figures().json_at("weeks.0.totals.forecast.final_cost") == "2300.00"
+  })
+}
+
 test "a project that's too early to judge shows its overspending and estimates, but no forecast" {
   with_server(() => {
     _ = start_project("older")

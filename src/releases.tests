@@ -7,7 +7,7 @@ import server/scenarios
 import server/test_db
 import ./database
 import ./main
-import ./scenes { partner, pass_days, test_keys }
+import ./scenes { listed, partner, pass_days, test_keys }
 
 with scenarios
 with Keys, keys.KeyChecks = test_keys()
@@ -93,5 +93,76 @@ test "a week that an older build closed keeps its forecast, and later weeks get 
     }
 
     expect not partner().get("/projects/1").contains("by_deliverable_from")
+  })
+}
+
+// Starts from the rows of the first build that could move hours.
+fn after_upgrade_from_moves(rows: [Sql], scene: fn()) {
+  older_steps = database.Migrations.steps[..53]  // those up to dropping entry_keeps_its_deliverable
+  test_db.run(main.main, older_steps, inserts: rows, scene)
+}
+
+// Login and Cart have each cost their 1000 and are accepted. Extras has only an estimate of 5000.
+// The first week is closed, and the second is over.
+const finished_rows: List<Sql> = [
+  "insert into project values (1, 'Shop', 1, 1, '2027-02-15', '2027-02-15')",
+  "insert into deliverable (project_id, name) values (1, 'Login'), (1, 'Cart'), (1, 'Extras')",
+  "insert into change_request values (1, 1, 'First plan', 'pending', 1, '2027-02-15')",
+  """
+    insert into change_line values
+      (1, 1, 1, 1000, '2027-02-15', '2027-02-21'),
+      (1, 1, 2, 1000, '2027-02-15', '2027-02-21')
+    """,
+  "update change_request set status = 'approved', decided_by = 1, decided_on = '2027-02-15'",
+  "insert into estimate values (1, 1, 3, 5000, 0, 1, '2027-02-15')",
+  """
+    insert into time_entry values
+      (1, 1, 1, 1, '2027-02-15', 10, 1000, '2027-02-15'),
+      (2, 1, 1, 2, '2027-02-16', 10, 1000, '2027-02-16')
+    """,
+  """
+    update deliverable set status = 'accepted', accepted_by = 1, accepted_on = '2027-02-17'
+    where id < 3
+    """,
+  "update project set first_open_week = '2027-02-22', by_deliverable_from = '2027-02-15'",
+]
+
+// A week's totals, from after its day to before its forecast.
+const finished_totals: Text = `"stage":"finished","budget":2000.00,"planned_value":2000.00,`
+  + `"earned_value":2000.00,"percent_complete":100.00,"schedule_variance":0.00,`
+  + `"schedule_index":1.00,"due_on":"2027-02-21","actual_cost":2000.00,"cost_variance":0.00,`
+  + `"cost_index":1.00,"overspent":0.00,`
+
+fn expect_finished_weeks() {
+  shown = partner().get("/projects/1/figures")
+  fields = ["budget", "actual_cost", "estimate", "forecast.final_cost", "forecast.loss"]
+  expect shown.json_at("weeks.0.totals")
+    == `{"as_of":"2027-02-21",`
+      + finished_totals
+      + `"forecast":{"final_cost":7000.00,"loss":5000.00,"finish_on":"2027-02-17"}}`
+  expect listed(partner().get("/projects/1/weeks/2027-02-15/costs"), fields)
+    == ["Extras 0 0 5000 5000 5000", "Login 1000 1000 null 1000 0", "Cart 1000 1000 null 1000 0"]
+
+  expect shown.json_at("weeks.1.totals")
+    == `{"as_of":"2027-02-28",`
+      + finished_totals
+      + `"forecast":{"final_cost":2000.00,"loss":0.00,"finish_on":"2027-02-17"}}`
+  expect listed(partner().get("/projects/1/weeks/2027-02-22/costs"), fields)
+    == ["Login 1000 1000 null 1000 0", "Cart 1000 1000 null 1000 0", "Extras 0 0 5000 0 0"]
+  expect shown.json_at("weeks.2.totals.forecast.final_cost") == "2000.00"
+}
+
+test "a finished project's leftover estimate counts only in the week that an older build closed" {
+  after_upgrade_from_moves(finished_rows, () => {
+    expect_finished_weeks()
+    for week in ["2027-02-15", "2027-02-22", "2027-03-01"] {
+      expect partner().post("/projects/1/weeks/{week}/close", "").status() == 204
+      pass_days(7)
+      expect_finished_weeks()
+    }
+
+    expect partner().get("/projects/1").body
+      == `{"id":1,"name":"Shop","manager_id":1,"client_id":1,"first_week":"2027-02-15",`
+        + `"first_open_week":"2027-03-08"}`
   })
 }
