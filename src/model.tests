@@ -72,7 +72,7 @@ fn Deliverable.overspent(self) -> Int { max(@cost - @terms.budget, 0) }
 fn Totals.is_judged(self) -> Bool { @earned > 0 and @earned * 100 >= @budget * 15 }
 
 fn Totals.final_cost(self, of: Deliverable) -> Int {
-  if of.is_accepted { return of.cost }
+  if of.is_accepted or @earned == @budget { return of.cost }
   if of.estimate is some(estimate) { return max(estimate, of.cost) }
   accepted_cost = @work.filter(each => each.is_accepted).sum(each => each.cost)
   max(of.cost, max(of.terms.budget, (of.terms.budget * accepted_cost + @earned - 1) / @earned))

@@ -111,6 +111,14 @@ fn Loaded.figures_on(self, histories: Map<Int, History>, day: Date) -> Figures {
     @timeline.method_on(day),
   )
 
+  // A finished project's loss is the one that it made.
+  spec progress = result.progress.value
+  claim if progress.stage == :finished and day >= @timeline.first_open_week {
+    result.forecast is some(found)
+      and found.final_cost == result.actual_cost
+      and found.loss.units == result.actual_cost.units - progress.budget.units
+  }
+
   Figures.of(
     Plan.as_of(histories.values(), day),
     spending.tallies_as_of(@books, histories, day),
