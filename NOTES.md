@@ -6,7 +6,7 @@
 ## Rules that must always hold
 1. A deliverable never earns more than its approved budget.
 2. Logging hours earns nothing. Only work that the client has accepted does.
-3. A closed week never changes, in total or by deliverable, whatever is approved, accepted, estimated, logged, moved or voided later. A release may add figures to a closed week, but never change one.
+3. A closed week never changes, in total or by deliverable, whatever is approved, accepted, estimated, logged, moved or voided later. A release may add figures to a closed week, but never change one, whichever release closed it.
 4. A project with too little earned value gets no forecast, and is listed as too early to judge.
 5. Partners see every project once, with the worst forecast loss first.
 6. A client never sees rates, hours or costs, or another client's project.
@@ -15,6 +15,7 @@
 9. An estimate earns nothing, and no client or developer can learn anything of an estimate or a cost.
 10. A move never changes a project's actual cost or earned value, in any week.
 11. On any day that an entry's cost counts, it counts toward exactly one deliverable.
+12. A finished project's final cost is its actual cost, except in a week that was closed by a release without this rule.
 
 ## Other rules
 - A loss is the forecast cost less the approved budget, which is taken to be what the client pays. Clients see budgets, since they approve them.

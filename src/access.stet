@@ -206,10 +206,15 @@ pub data Project is Row {
   client_id: Int,
   first_week: Date,
   first_open_week: Date,
-  by_deliverable_from: Date?,  // the first week that was closed with a forecast by deliverable
+  by_deliverable_from: Date?,     // the first week that was closed with a forecast by deliverable
+  settled_at_finish_from: Date?,  // and the first with the method `settled_at_finish`
 }
 
-pub Project is Json { skip by_deliverable_from }
+pub Project is Json {
+  skip by_deliverable_from
+  skip settled_at_finish_from
+}
+
 pub Project is row_ids.Searchable
 
 pub type Assignments {}

@@ -93,7 +93,7 @@ pub spec fn Breakdown.adds_up_to(self, whole: Figures, method: Method) -> Bool {
     and sums.earned == progress.earned_value.units
     and sums.cost == whole.actual_cost.units
     and sums.overspent == whole.overspent.units
-    and (if method == :by_deliverable and whole.forecast is some(total) {
+    and (if method != :whole_project and whole.forecast is some(total) {
       sums.final_cost == total.final_cost.units
         and sums.loss == total.loss.units
         and @deliverables.all(
@@ -115,7 +115,11 @@ pub fn Breakdown.of(plan: Plan, tallies: [Tally], method: Method) -> Breakdown {
     result.adds_up_to(whole, method)
   }
 
-  record = if method == :by_deliverable { TrackRecord.of(plan, tallies) } else { none }
+  claim if method == :settled_at_finish and forecast.stage(plan) == :finished {
+    every line in result.deliverables { line.forecast?.final_cost == line.actual_cost }
+  }
+
+  record = if method != :whole_project { TrackRecord.of(plan, tallies, method) } else { none }
   lines = tallies.map(tally => Line.of(tally, record))
   proof lines_have_the_sums(lines, tallies, record)
   spec unsorted = lines

@@ -366,5 +366,17 @@ pub Migrations is db.Schema {
     // The rules above take over from these.
     db_rules.drop("entry_is_only_reversed"),
     db_rules.drop("entry_keeps_its_deliverable"),
+    // Closing a week sets this, as it does by_deliverable_from. An older build would count a
+    // finished project's estimates in every week.
+    db.step("add_settled_at_finish_from", "alter table project add settled_at_finish_from date")
+      .block_rollback(),
+    db_rules.on_update(
+      "closed_week_keeps_its_settling",
+      "project",
+      """
+        new.settled_at_finish_from is not distinct from old.settled_at_finish_from
+        or (old.settled_at_finish_from is null and new.settled_at_finish_from = old.first_open_week)
+        """,
+    ),
   ]
 }

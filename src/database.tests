@@ -43,6 +43,10 @@ test "the database itself guards closed weeks, earned budgets and the client's s
         "closed_week_keeps_its_method",
         "update project set by_deliverable_from = {day}",
       )
+      expect_stopped_by(
+        "closed_week_keeps_its_settling",
+        "update project set settled_at_finish_from = {day}",
+      )
     }
 
     expect_stopped_by(

@@ -32,45 +32,51 @@ pub Forecast is Json { writes_null = true }
 
 // A release never changes a closed week, and no figure is stored. So to change a formula, add a
 // method, and leave the old ones for the weeks that were closed under them.
-pub type Method = whole_project | by_deliverable
+pub type Method =
+  | whole_project
+  | by_deliverable
+  | settled_at_finish  // by deliverable, but a finished project has nothing left to spend
 
 pub fn of(plan: Plan, tallies: [Tally], method: Method) -> Forecast? {
   claim (result is none) == (stage(plan) == :too_early_to_judge)
-  claim if method == :by_deliverable {
-    result == by_deliverable(plan, tallies)
+  claim if method != :whole_project {
+    result == by_deliverable(plan, tallies, method)
   } else {
     result == of_whole_project(plan, tallies.sum(tally => tally.actual_cost))
   }
 
   match method {
     :whole_project => of_whole_project(plan, tallies.sum(tally => tally.actual_cost))
-    :by_deliverable => by_deliverable(plan, tallies)
+    :by_deliverable | :settled_at_finish => by_deliverable(plan, tallies, method)
   }
 }
 
-// What a project's accepted deliverables have cost, and what they earned.
-pub data TrackRecord { cost: Money, earned: Money } where @earned > 0
+// What a project's accepted deliverables have cost, and what they earned. If it's settled, no more
+// spending is expected on any deliverable.
+pub data TrackRecord { cost: Money, earned: Money, is_settled: Bool } where @earned > 0
 
 // Returns none if it's too early to judge.
-pub fn TrackRecord.of(plan: Plan, tallies: [Tally]) -> TrackRecord? {
+pub fn TrackRecord.of(plan: Plan, tallies: [Tally], method: Method) -> TrackRecord? {
   spec earned = plan.earned_value().units
   claim (result is none) == (earned == 0 or earned * 100 < plan.budget().units * 15)
   claim if result is some(record) {
     record.earned.units == earned
       and record.cost.units
         == tallies.sum(tally => if tally.is_accepted { tally.actual_cost.units } else { 0 })
+      and record.is_settled == (method == :settled_at_finish and earned == plan.budget().units)
   }
 
   if stage(plan) == :too_early_to_judge { return none }
   cost = tallies.sum(tally => if tally.is_accepted { tally.actual_cost } else { 0 })
-  TrackRecord { cost, earned: plan.earned_value() }
+  is_settled = method == :settled_at_finish and stage(plan) == :finished
+  TrackRecord { cost, earned: plan.earned_value(), is_settled }
 }
 
 // Unless it has an estimate, unfinished work is expected to overrun as the accepted work did, but
 // not to save as that did.
 pub spec fn final_cents(record: TrackRecord, tally: Tally) -> Int {
   (budget, cost) = (tally.budget.units, tally.actual_cost.units)
-  if tally.is_accepted { return cost }
+  if tally.is_accepted or record.is_settled { return cost }
   if tally.estimate is some(estimate) { return max(cost, estimate.units) }
   max(max(cost, budget), (budget * record.cost.units).ceil_div(record.earned.units))
 }
@@ -84,16 +90,16 @@ pub fn TrackRecord.final_cost(self, tally: Tally) -> Money {
     result <= tally.budget
   }
 
-  if tally.is_accepted { return tally.actual_cost }
+  if tally.is_accepted or @is_settled { return tally.actual_cost }
   if tally.estimate is some(estimate) { return max(tally.actual_cost, estimate) }
   scaled = @cost.mul_div_decimal(Money(tally.budget), @earned, :up)
     else panic("with 15% earned, that's under seven times the cost so far")
   max(max(tally.actual_cost, tally.budget), scaled)
 }
 
-fn by_deliverable(plan: Plan, tallies: [Tally]) -> Forecast? {
-  claim (result is none) == (TrackRecord.of(plan, tallies) is none)
-  claim if result is some(found) and TrackRecord.of(plan, tallies) is some(record) {
+fn by_deliverable(plan: Plan, tallies: [Tally], method: Method) -> Forecast? {
+  claim (result is none) == (TrackRecord.of(plan, tallies, method) is none)
+  claim if result is some(found) and TrackRecord.of(plan, tallies, method) is some(record) {
     found.final_cost.units == tallies.sum(tally => final_cents(record, tally))
       and found.loss.units == found.final_cost.units - plan.budget().units
       and found.finish_on == finish_on(plan)
@@ -103,7 +109,7 @@ fn by_deliverable(plan: Plan, tallies: [Tally]) -> Forecast? {
     found.final_cost.units >= tallies.sum(tally => tally.actual_cost.units)
   }
 
-  record = try TrackRecord.of(plan, tallies)
+  record = try TrackRecord.of(plan, tallies, method)
   var final_cost: Money = 0
   for tally in tallies { final_cost += record.final_cost(tally) }
 

@@ -36,8 +36,8 @@ fn final_costs(first_cost: Money) -> (List<Money>, Money, Money) {
   first = Tally { id: 1, name: "Login", budget: 300, is_accepted: true, actual_cost: first_cost }
   second = Tally { id: 2, name: "Cart", budget: 100, is_accepted: false, actual_cost: 0 }
   tallies: List<Tally> = [first, second, Tally { ..second, id: 3 }]
-  record = TrackRecord.of(plan, tallies) else panic("60% is earned")
-  whole = by_deliverable(plan, tallies) else panic("60% is earned")
+  record = TrackRecord.of(plan, tallies, :settled_at_finish) else panic("60% is earned")
+  whole = by_deliverable(plan, tallies, :settled_at_finish) else panic("60% is earned")
   (tallies.map(tally => record.final_cost(tally)), whole.final_cost, whole.loss)
 }
 

@@ -17,6 +17,7 @@ pub fn timeline(project: Project, today: Date) -> Timeline {
   Timeline {
     first_week: project.first_week,
     by_deliverable_from: project.by_deliverable_from else project.first_open_week,
+    settled_at_finish_from: project.settled_at_finish_from else project.first_open_week,
     first_open_week: project.first_open_week,
     today,
   }

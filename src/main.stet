@@ -18,6 +18,8 @@
 //   and releases.tests holds a week of each kind to its exact figures.
 // - The deliverables don't add up to the project, or one is forecast to cost less than it has. See
 //   `adds_up_to` in breakdown.stet, which reports.stet proves of every week.
+// - A finished project shows a loss that it didn't make. See the claims of `figures_on`, in
+//   reports.stet.
 // - A project is judged too early, or ranked wrongly. See the claims in forecast.stet and
 //   ranking.stet.
 // - A client or a developer learns of a cost or an estimate, or someone decides in a client's

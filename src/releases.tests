@@ -102,6 +102,19 @@ fn after_upgrade_from_moves(rows: [Sql], scene: fn()) {
   test_db.run(main.main, older_steps, inserts: rows, scene)
 }
 
+test "weeks that two older builds closed each keep their own forecast" {
+  closing: List<Sql> = [
+    "update project set first_open_week = '2027-03-01', by_deliverable_from = '2027-02-22'",
+  ]
+
+  after_upgrade_from_moves(old_rows + closing, () => {
+    expect_both_weeks()
+    pass_days(7)
+    expect partner().post("/projects/1/weeks/2027-03-01/close", "").status() == 204
+    expect_both_weeks()
+  })
+}
+
 // Login and Cart have each cost their 1000 and are accepted. Extras has only an estimate of 5000.
 // The first week is closed, and the second is over.
 const finished_rows: List<Sql> = [

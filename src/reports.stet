@@ -9,14 +9,15 @@ import ./forecast { Method }
 import ./plan { History, Plan }
 import ./spending { Books }
 
-// A week is named by its Monday. Those before `first_open_week` are closed, and those before
-// `by_deliverable_from` were closed by a build that forecast the project as a whole.
+// A week is named by its Monday. Those before `first_open_week` are closed. Those before a method's
+// first week were closed by a build that didn't have it.
 pub data Timeline {
   first_week: Date,
   by_deliverable_from: Date,
+  settled_at_finish_from: Date,
   first_open_week: Date,
   today: Date,
-}
+} where @by_deliverable_from <= @settled_at_finish_from <= @first_open_week
 
 pub data Week<T> { week: Date, is_closed: Bool, totals: T }
 pub Week<T: Json> is Json
@@ -60,8 +61,10 @@ pub fn Timeline.as_of(self) -> Date {
 
 fn Timeline.method_on(self, day: Date) -> Method {
   claim (result == :whole_project) == (day < @by_deliverable_from)
+  claim (result == :settled_at_finish) == (day >= @settled_at_finish_from)
 
-  if day < @by_deliverable_from { :whole_project } else { :by_deliverable }
+  if day < @by_deliverable_from { return :whole_project }
+  if day < @settled_at_finish_from { :by_deliverable } else { :settled_at_finish }
 }
 
 fn report<T: Owned>(timeline: Timeline, totals_on: fn(Date) -> T) -> Report<T> {
@@ -111,9 +114,10 @@ fn Loaded.figures_on(self, histories: Map<Int, History>, day: Date) -> Figures {
     @timeline.method_on(day),
   )
 
-  // A finished project's loss is the one that it made.
+  // A finished project's loss is the one that it made, unless an older build closed that day's
+  // week.
   spec progress = result.progress.value
-  claim if progress.stage == :finished and day >= @timeline.first_open_week {
+  claim if progress.stage == :finished and day >= @timeline.settled_at_finish_from {
     result.forecast is some(found)
       and found.final_cost == result.actual_cost
       and found.loss.units == result.actual_cost.units - progress.budget.units
@@ -221,6 +225,7 @@ pub spec fn follows(earlier: Loaded, later: Loaded) -> Bool {
   later.timeline.first_week == earlier.timeline.first_week
     and later.timeline.first_open_week >= open
     and min(later.timeline.by_deliverable_from, open) == earlier.timeline.by_deliverable_from
+    and min(later.timeline.settled_at_finish_from, open) == earlier.timeline.settled_at_finish_from
     and approvals.rows_grew_from(earlier.rows, later.rows, open)
     and spending.books_grew_from(earlier.books, later.books, open)
     and (every at in earlier.books.size..later.books.size {

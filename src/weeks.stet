@@ -57,7 +57,8 @@ fn close_week(manager: Manager, edit tx: Tx, week: Date) {
   tx.must_change("""
     update {access.managed_project(manager)}
     set first_open_week = {calendar.days_after(week, 7)},
-      by_deliverable_from = coalesce(by_deliverable_from, first_open_week)
+      by_deliverable_from = coalesce(by_deliverable_from, first_open_week),
+      settled_at_finish_from = coalesce(settled_at_finish_from, first_open_week)
     where id = {project.id}
     """)
 }
