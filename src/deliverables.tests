@@ -1,6 +1,6 @@
 import keys
 import server/scenarios
-import ./scenes { line, partner, start_project, test_keys, with_server }
+import ./scenes { Job, line, partner, start_project, test_keys, with_server }
 
 with scenarios
 with Keys, keys.KeyChecks = test_keys()
@@ -72,5 +72,41 @@ test "an accepted deliverable's budget can't change, even by an earlier proposal
     expect shop.approve(cut).text_at("code") == "already_accepted"
     expect shop.manager.api.post("{shop.path}/changes/{cut}/withdraw", "").status() == 204
     expect shop.propose([line(login, 900, 1, 10)]).text_at("code") == "already_accepted"
+  })
+}
+
+fn statuses(shop: Job) -> List<Text> {
+  listed = shop.client.api.get("{shop.path}/deliverables")
+  List.filled_by(listed.int_at("items.size"), at => listed.text_at("items.{at}.status"))
+}
+
+test "approving another budget ends a submission, and new dates or a proposal alone don't" {
+  with_server(() => {
+    shop = start_project("shop")
+    (login, cart, search) = (shop.plan(1000, 1, 10), shop.plan(1000, 1, 10), shop.plan(1000, 1, 10))
+    _ = shop.submit(login)
+    _ = shop.client.api.post("{shop.path}/deliverables/{login}/reject", `{"feedback":"Too slow"}`)
+    for id in [login, cart, search] { expect shop.submit(id).status() == 204 }
+
+    lines = [line(login, 9000, 1, 10), line(cart, 800, 1, 10), line(search, 1000, 1, 20)]
+    for (person, answer) in [(shop.client, "reject"), (shop.manager, "withdraw")] {
+      id = shop.propose(lines).int_at("id")
+      expect statuses(shop) == ["submitted", "submitted", "submitted"]
+      expect person.api.post("{shop.path}/changes/{id}/{answer}", "").status() == 204
+      expect statuses(shop) == ["submitted", "submitted", "submitted"]
+    }
+
+    shop.agree(lines)
+    expect statuses(shop) == ["open", "open", "submitted"]
+    expect shop.client.api.get("{shop.path}/deliverables").text_at("items.0.feedback") == "Too slow"
+    for id in [login, cart] {
+      refusal = shop.accept(id)
+      expect refusal.status() == 409 and refusal.text_at("code") == "not_submitted"
+    }
+
+    expect shop.accept(search).status() == 204
+    expect shop.figures().json_at("current.earned_value") == "1000.00"
+    shop.deliver(login)
+    expect shop.figures().json_at("current.earned_value") == "10000.00"
   })
 }
