@@ -378,5 +378,21 @@ pub Migrations is db.Schema {
         or (old.settled_at_finish_from is null and new.settled_at_finish_from = old.first_open_week)
         """,
     ),
+    // Otherwise work could be accepted at a budget that it wasn't delivered for.
+    db_rules.on_update(
+      "new_budget_ends_submission",
+      "change_request",
+      """
+        new.status <> 'approved' or not exists (
+          select 1 from change_line line join deliverable on deliverable.id = line.deliverable_id
+          where line.change_id = new.id and deliverable.status = 'submitted'
+            and line.budget is distinct from (
+              select earlier.budget from change_line earlier
+              join change_request on change_request.id = earlier.change_id
+              where earlier.project_id = new.project_id and earlier.deliverable_id = deliverable.id
+                and earlier.change_id < new.id and change_request.status = 'approved'
+              order by earlier.change_id desc limit 1))
+        """,
+    ),
   ]
 }

@@ -237,6 +237,22 @@ test "work can't be accepted on a day before its latest terms were approved" {
   })
 }
 
+test "no budget but its present one can be approved for work that stays submitted" {
+  with_server(() => {
+    shop = start_project("shop")
+    login = shop.plan(500, 1, 5)
+    shop.agree([line(login, 1000, 1, 5)])
+    expect shop.submit(login).status() == 204
+    for budget in [500, 9000, 9000, 0] {
+      id = shop.propose([line(login, budget, 1, 5)]).int_at("id")
+      expect_stopped_by("new_budget_ends_submission", approval(id, by: 4, on: "2027-03-01"))
+      expect shop.manager.api.post("{shop.path}/changes/{id}/withdraw", "").status() == 204
+    }
+
+    send(approval(shop.propose([line(login, 1000, 2, 9)]).int_at("id"), by: 4, on: "2027-03-01"))
+  })
+}
+
 test "a token that an older build stored for the admin stops working, and no other does" {
   older_steps = Migrations.steps[..30]  // those before admin_has_no_stored_token
   inserts: List<Sql> = [

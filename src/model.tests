@@ -19,6 +19,8 @@ type Step =
   | approve
   | reject
   | agree(Wish)
+  | submit(Work)
+  | accept(Work)
   | deliver(Work)
   | log(Work, Small)
   | estimate(Work, Small)
@@ -34,6 +36,7 @@ data Terms { budget: Int = 0, starts: Int = 1, due: Int = 1 }
 data Deliverable {
   id: Int,
   terms: Terms = Terms {},
+  is_submitted: Bool = false,
   is_accepted: Bool = false,
   cost: Int = 0,
   estimate: Int? = none,
@@ -107,9 +110,30 @@ fn Model.approve(edit self, job: Job) {
   is_allowed = not @work[change.work].is_accepted
   expect_status(job.approve(change.id), is_allowed, 204)
   if is_allowed {
-    @work[change.work].terms = change.terms
-    @work[change.work].estimate = none
+    edit work = @work[change.work]
+    if work.terms.budget != change.terms.budget { work.is_submitted = false }
+    work.terms = change.terms
+    work.estimate = none
     @pending = none
+  }
+}
+
+fn Deliverable.status(self) -> Text {
+  if @is_accepted { "accepted" } else if @is_submitted { "submitted" } else { "open" }
+}
+
+fn Deliverable.submit(edit self, job: Job) {
+  is_allowed = @terms.budget > 0 and @status() == "open"
+  expect_status(job.submit(@id), is_allowed, 204)
+  if is_allowed { @is_submitted = true }
+}
+
+fn Deliverable.accept(edit self, job: Job) {
+  is_allowed = @status() == "submitted"
+  expect_status(job.accept(@id), is_allowed, 204)
+  if is_allowed {
+    @is_accepted = true
+    @estimate = none
   }
 }
 
@@ -158,14 +182,11 @@ fn Model.take_step(edit self, job: Job, step: Step) {
       @propose(job, wish)
       @approve(job)
     }
+    :submit(at) => @work[at].submit(job)
+    :accept(at) => @work[at].accept(job)
     :deliver(at) => {
-      is_allowed = @work[at].terms.budget > 0 and not @work[at].is_accepted
-      expect_status(job.submit(@work[at].id), is_allowed, 204)
-      expect_status(job.accept(@work[at].id), is_allowed, 204)
-      if is_allowed {
-        @work[at].is_accepted = true
-        @work[at].estimate = none
-      }
+      @work[at].submit(job)
+      @work[at].accept(job)
     }
     :estimate(at, amount) => {
       expect_status(job.estimate(@work[at].id, 150 * amount), not @work[at].is_accepted, 204)
@@ -257,6 +278,9 @@ fn Model.compare(self, job: Job, edit seen: List<(Text, Text)>) {
   expect_progress(progress, "current", now)
   expect_breakdown(job.costs(), now)
 
+  work = job.client.api.get("{job.path}/deliverables")
+  for at, each in @work { expect work.text_at("items.{at}.status") == each.status() }
+
   weeks = [@ended_weeks, [now]].flatten()
   expect figures.int_at("weeks.size") == weeks.size and progress.int_at("weeks.size") == weeks.size
   for at, totals in weeks {
@@ -321,5 +345,26 @@ test "so they do when a few entries are moved again and again, as weeks close" (
     if round.voided is some(pick) { steps.push(:void(pick)) }
   }
 
+  play(steps)
+}
+
+// Nor would a change often meet submitted work, and leave its budget as it was.
+data Review { wish: Wish, submitted: Work, is_approved: Bool }
+type Reviews = List<Review> where 4 <= it.size <= 8
+
+test "so they do when work is submitted while its terms keep changing" (reviews: Reviews) {
+  set_time_limit(5m)
+  var steps = List<Step>()
+  for work in 0..3 {
+    steps.push(:agree(Wish { work, hundreds: 1, starts_in: 5, days: 1 }))
+  }
+
+  for review in reviews {
+    steps.push(:propose(Wish { ..review.wish, hundreds: review.wish.hundreds % 3 }))
+    steps.push(:submit(review.submitted))
+    steps.push(if review.is_approved { :approve } else { :reject })
+  }
+
+  for work in 0..3 { steps.push(:accept(work)) }
   play(steps)
 }
