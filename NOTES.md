@@ -16,6 +16,7 @@
 10. A move never changes a project's actual cost or earned value, in any week.
 11. On any day that an entry's cost counts, it counts toward exactly one deliverable.
 12. A finished project's final cost is its actual cost, except in a week that was closed by a release without this rule.
+13. No submission outlasts the approval of a different budget for that work. The limit is that an upgrade doesn't reopen work that an older release left submitted.
 
 ## Other rules
 - A loss is the forecast cost less the approved budget, which is taken to be what the client pays. Clients see budgets, since they approve them.
@@ -33,6 +34,7 @@
 - A project has one pending change at a time. A budget of zero drops a deliverable from the plan.
 - A change that names an accepted deliverable can't be proposed or approved. Further work on it is a new deliverable.
 - Only a deliverable with an approved budget can be submitted or accepted, but hours can be logged on any, and any that isn't accepted can be estimated.
+- Approving a higher or a lower budget for submitted work returns it to `open`, with its `feedback` as it was. New dates alone leave it submitted.
 - An approved change ends the estimates of the deliverables that it names, even if it was proposed before them or leaves their terms as they were.
 - Hours cost the developer's rate at the time of logging, to the nearest cent, even if they're late or re-entered. A developer with no rate can't log any.
 - Hours for a closed week, or for before the project's first, count on the day they're logged. Voiding an entry of a closed week likewise takes its cost off on the day of voiding.

@@ -12,6 +12,7 @@ import server/row
 import server/verbs { Verbs }
 import ./access { Bearer, Changes, Client, Manager, Participant }
 import ./calendar
+import ./deliverables
 import ./values { Added, Budget, Day, Paging, Remark, max_deliverables }
 
 pub fn add_routes(edit router: http.Router<Bearer>) {
@@ -113,6 +114,7 @@ fn lines_of(participant: Participant, edit tx: Tx, id: Int) -> List<Line> {
 }
 
 fn approve(client: Client, edit tx: Tx, id: Int) {
+  deliverables.reopen_if_budget_differs(client, edit tx, id)  // A refusal below undoes this.
   decide(client.on, edit tx, access.changes_to_decide(client), id, :approved)
 }
 

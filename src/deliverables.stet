@@ -117,3 +117,16 @@ fn reject(client: Client, edit tx: Tx, id: Int, rejection: Rejection) {
     where id = {id}
     """)
 }
+
+// A submission is for the budget that the work has now. So call this before approving the change.
+pub fn reopen_if_budget_differs(client: Client, edit tx: Tx, change_id: Int) {
+  stale = tx.all<Int>("""
+    select work.id from {with_approved_terms(client.on)} work
+    join {access.lines(client.on)} on change_line.deliverable_id = work.id
+    where change_id = {change_id} and work.status = 'submitted' and change_line.budget <> work.budget
+    """)
+
+  tx.execute(
+    "update {access.deliverables_to_review(client)} set status = 'open' where id = any({stale})"
+  )
+}

@@ -1,4 +1,5 @@
 import keys
+import tasks
 import server/scenarios
 import ./scenes { Job, line, partner, start_project, test_keys, with_server }
 
@@ -59,7 +60,8 @@ test "work with no approved budget can't be submitted or accepted" {
     login = shop.plan(250, 1, 10)
     expect shop.submit(login).status() == 204
     shop.agree([line(login, 0, 1, 10)])
-    expect shop.accept(login).text_at("code") == "no_budget"
+    expect shop.accept(login).text_at("code") == "not_submitted"
+    expect shop.submit(login).text_at("code") == "no_budget"
   })
 }
 
@@ -93,6 +95,7 @@ test "approving another budget ends a submission, and new dates or a proposal al
       id = shop.propose(lines).int_at("id")
       expect statuses(shop) == ["submitted", "submitted", "submitted"]
       expect person.api.post("{shop.path}/changes/{id}/{answer}", "").status() == 204
+      expect shop.approve(id).text_at("code") == "already_decided"
       expect statuses(shop) == ["submitted", "submitted", "submitted"]
     }
 
@@ -108,5 +111,29 @@ test "approving another budget ends a submission, and new dates or a proposal al
     expect shop.figures().json_at("current.earned_value") == "1000.00"
     shop.deliver(login)
     expect shop.figures().json_at("current.earned_value") == "10000.00"
+  })
+}
+
+test "an acceptance that races with a new budget earns that only after a new submission" {
+  set_time_limit(5m)
+  with_server(() => {
+    shop = start_project("shop")
+    login = shop.plan(1000, 1, 10)
+    expect shop.submit(login).status() == 204
+    raise = shop.propose([line(login, 9000, 1, 10)]).int_at("id")
+
+    replies = simulate(only: [], () => tasks.map_index(3, at => match at {
+      0 => shop.approve(raise)
+      1 => shop.submit(login)
+      else => shop.accept(login)
+    }))
+
+    earned = shop.figures().json_at("current.earned_value")
+    expect [
+      "[409, 409, 204] accepted 1000.00",
+      "[204, 409, 409] open 0.00",
+      "[204, 204, 409] submitted 0.00",
+      "[204, 204, 204] accepted 9000.00",
+    ].has("{replies.map(reply => reply.status())} {statuses(shop)[0]} {earned}")
   })
 }

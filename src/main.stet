@@ -8,6 +8,8 @@
 // What must never happen, and what stops it:
 // - A deliverable earns more than its budget, or hours or estimates earn anything. There are claims
 //   in plan.stet and figures.stet, and database.stet freezes an accepted deliverable's budget.
+// - Work is accepted at a budget that it wasn't submitted at. database.stet refuses an approval
+//   that leaves such a submission standing.
 // - A closed week changes, in total or by deliverable. database.stet refuses a fact that's dated in
 //   a closed week, and reports.stet proves that no other fact changes one. model.tests joins the
 //   two.

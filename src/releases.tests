@@ -7,7 +7,7 @@ import server/scenarios
 import server/test_db
 import ./database
 import ./main
-import ./scenes { listed, partner, pass_days, test_keys }
+import ./scenes { listed, partner, pass_days, test_keys, with_token }
 
 with scenarios
 with Keys, keys.KeyChecks = test_keys()
@@ -177,5 +177,37 @@ test "a finished project's leftover estimate counts only in the week that an old
     expect partner().get("/projects/1").body
       == `{"id":1,"name":"Shop","manager_id":1,"client_id":1,"first_week":"2027-02-15",`
         + `"first_open_week":"2027-03-08"}`
+  })
+}
+
+// Login and Cart were submitted at 1000. An older build left them so at 9000 and at nothing. The
+// pending change only moves Login's due date.
+const submitted_rows: List<Sql> = [
+  "insert into account (name, role, token_hash) values ('cal', 'client', sha256('old'))",
+  "insert into project values (1, 'Shop', 1, 2, '2027-02-15', '2027-02-15')",
+  "insert into deliverable values (1, 1, 'Login', 'submitted'), (2, 1, 'Cart', 'submitted')",
+  "insert into change_request values (1, 1, 'First plan', 'pending', 1, '2027-02-15')",
+  "insert into change_line select 1, 1, id, 1000, '2027-02-15', '2027-02-21' from deliverable",
+  "update change_request set status = 'approved', decided_by = 2, decided_on = '2027-02-15'",
+  "insert into change_request values (2, 1, 'New budgets', 'pending', 1, '2027-02-16')",
+  """
+    insert into change_line values
+      (1, 2, 1, 9000, '2027-02-15', '2027-02-21'),
+      (1, 2, 2, 0, '2027-02-15', '2027-02-21')
+    """,
+  """
+    update change_request set status = 'approved', decided_by = 2, decided_on = '2027-02-16'
+    where id = 2
+    """,
+  "insert into change_request values (3, 1, 'More time', 'pending', 1, '2027-02-17')",
+  "insert into change_line values (1, 3, 1, 9000, '2027-02-15', '2027-03-21')",
+]
+
+test "upgrading reopens nothing, and work that was left submitted still needs a budget" {
+  after_upgrade_from_moves(submitted_rows, () => {
+    client = with_token("cal", "old")
+    expect client.post("/projects/1/changes/3/approve", "").status() == 204
+    expect client.post("/projects/1/deliverables/1/accept", "").status() == 204
+    expect client.post("/projects/1/deliverables/2/accept", "").text_at("code") == "no_budget"
   })
 }

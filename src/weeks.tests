@@ -148,9 +148,11 @@ test "writes that race with closing a week are neither lost nor slipped in after
     expect shown.json_at("weeks.0") == replies[3].json_at("weeks.0")
     expect shown.json_at("current.actual_cost") == "150.00"
 
-    budget = if replies[1].status() == 204 { "100.00" } else { "250.00" }
-    expect shown.json_at("current.budget") == budget
-    expect shown.json_at("current.earned_value") == budget
+    // Whichever of the approval and the acceptance comes first rules out the other.
+    expect replies[1..3].map(reply => reply.status()).sorted() == [204, 409]
+    is_cut = replies[1].status() == 204
+    expect shown.json_at("current.budget") == if is_cut { "100.00" } else { "250.00" }
+    expect shown.json_at("current.earned_value") == if is_cut { "0.00" } else { "250.00" }
   })
 }
 
