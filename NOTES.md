@@ -45,7 +45,7 @@
 - Developers see their own hours and the client's view of progress, but no rates or costs. Managers see their projects' costs.
 - The first partner's only token is `ADMIN_TOKEN`. A request to replace or revoke it gives 409, so change the setting.
 - A token that's revoked or replaced gives 401, even for a request whose body was still arriving.
-- A project that the caller isn't on gives 404, and the wrong role on their own gives 403.
+- A project that the caller isn't on gives 404, and the wrong role on their own gives 403. Both come before the 400 for a wrong body, which comes before looking for the entry, change or deliverable.
 - Finished projects stay in the ranking, with their real loss and the day of their last acceptance. Of equal losses, the older project comes first. A gain is a negative loss.
 - A forecast cost rounds up to the cent. Ratios round down, and are null if they'd divide by zero. A finish date beyond the calendar is null.
 - A project has room for 500 deliverables, and 20,000 lines in all its changes. A budget is at most 1,000,000,000, a rate at most 100,000, and dates are in the years 2000 to 2199.

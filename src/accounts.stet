@@ -9,6 +9,7 @@ import server/row
 import server/row_ids { Id }
 import server/verbs { Verbs }
 import ./access { Accounts, Bearer, Partner, Role }
+import ./no_body { NoBody }
 import ./values { HourlyRate, Money, Name, Paging }
 
 pub fn add_routes(edit router: http.Router<Bearer>) {
@@ -51,7 +52,7 @@ fn check_not_admin(id: Int) {
 }
 
 // The account's last token stops working.
-fn replace_token(partner: Partner, edit tx: Tx, id: Int) -> http.Response {
+fn replace_token(partner: Partner, edit tx: Tx, id: Int, _: NoBody) -> http.Response {
   check_not_admin(id)
   token = auth.new_token()
   tx.must_change(
@@ -60,7 +61,7 @@ fn replace_token(partner: Partner, edit tx: Tx, id: Int) -> http.Response {
   http.json_with_token(201, "token", token)
 }
 
-fn revoke_token(partner: Partner, edit tx: Tx, id: Int) {
+fn revoke_token(partner: Partner, edit tx: Tx, id: Int, _: NoBody) {
   check_not_admin(id)
   tx.must_change("update {access.all_accounts(partner)} set token_hash = null where id = {id}")
 }

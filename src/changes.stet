@@ -13,6 +13,7 @@ import server/verbs { Verbs }
 import ./access { Bearer, Changes, Client, Manager, Participant }
 import ./calendar
 import ./deliverables
+import ./no_body { NoBody }
 import ./values { Added, Budget, Day, Paging, Remark, max_deliverables }
 
 pub fn add_routes(edit router: http.Router<Bearer>) {
@@ -113,16 +114,16 @@ fn lines_of(participant: Participant, edit tx: Tx, id: Int) -> List<Line> {
   )
 }
 
-fn approve(client: Client, edit tx: Tx, id: Int) {
+fn approve(client: Client, edit tx: Tx, id: Int, _: NoBody) {
   deliverables.reopen_if_budget_differs(client, edit tx, id)  // A refusal below undoes this.
   decide(client.on, edit tx, access.changes_to_decide(client), id, :approved)
 }
 
-fn reject(client: Client, edit tx: Tx, id: Int) {
+fn reject(client: Client, edit tx: Tx, id: Int, _: NoBody) {
   decide(client.on, edit tx, access.changes_to_decide(client), id, :rejected)
 }
 
-fn withdraw(manager: Manager, edit tx: Tx, id: Int) {
+fn withdraw(manager: Manager, edit tx: Tx, id: Int, _: NoBody) {
   decide(manager.on, edit tx, access.changes_to_propose(manager), id, :withdrawn)
 }
 

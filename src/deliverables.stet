@@ -10,6 +10,7 @@ import server/row
 import server/verbs { Verbs }
 import ./access { Bearer, Client, Manager, Participant }
 import ./calendar
+import ./no_body { NoBody }
 import ./values { Added, Money, Name, Paging, Remark, max_deliverables }
 
 pub fn add_routes(edit router: http.Router<Bearer>) {
@@ -87,14 +88,14 @@ fn Deliverable.check_funded(self) {
   fail error.conflict("That deliverable has no approved budget.", code: "no_budget")
 }
 
-fn submit(manager: Manager, edit tx: Tx, id: Int) {
+fn submit(manager: Manager, edit tx: Tx, id: Int, _: NoBody) {
   find_with_status(manager.on, edit tx, id, :open).check_funded()
   tx.must_change(
     "update {access.deliverables_to_manage(manager)} set status = 'submitted' where id = {id}"
   )
 }
 
-fn accept(client: Client, edit tx: Tx, id: Int) {
+fn accept(client: Client, edit tx: Tx, id: Int, _: NoBody) {
   deliverable = find_with_status(client.on, edit tx, id, :submitted)
   deliverable.check_funded()
 

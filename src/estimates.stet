@@ -10,6 +10,7 @@ import server/http
 import server/verbs { Verbs }
 import ./access { Bearer, Manager }
 import ./calendar
+import ./no_body { NoBody }
 import ./values { EstimatedCost }
 
 pub fn add_routes(edit router: http.Router<Bearer>) {
@@ -23,7 +24,9 @@ fn set_estimate(manager: Manager, edit tx: Tx, id: Int, new: NewEstimate) {
   record(manager, edit tx, id, new.final_cost)
 }
 
-fn withdraw_estimate(manager: Manager, edit tx: Tx, id: Int) { record(manager, edit tx, id, none) }
+fn withdraw_estimate(manager: Manager, edit tx: Tx, id: Int, _: NoBody) {
+  record(manager, edit tx, id, none)
+}
 
 // `last_day` is the latest on which the deliverable had an approval or an estimate.
 data SoFar is Row { accepted_on: Date?, revisions: Int, last_day: Date? }

@@ -12,6 +12,7 @@ import server/verbs { Verbs }
 import ./access { Bearer, Developer, Employee, Participant }
 import ./calendar
 import ./moving { Placement }
+import ./no_body { NoBody }
 import ./values { Added, Day, HourlyRate, Money, Paging }
 
 pub fn add_routes(edit router: http.Router<Bearer>) {
@@ -89,7 +90,7 @@ fn Entry.check_not_voided(self) {
   }
 }
 
-fn void_entry(employee: Employee, edit tx: Tx, id: Int) {
+fn void_entry(employee: Employee, edit tx: Tx, id: Int, _: NoBody) {
   entries = access.entries(employee)
   entry = error.found(tx.find<Entry>(entries, id))
   entry.check_not_voided()

@@ -27,6 +27,8 @@
 // - A client or a developer learns of a cost or an estimate, or someone decides in a client's
 //   place. A statement can only name a table through access.stet, and main.tests and access.tests
 //   try each route.
+// - A write ignores part of its request. One with no body takes a `NoBody`, and no_body.tests tries
+//   each route.
 // - A revoked token still works. Each kind of caller in access.stet checks it again in the
 //   request's transaction, package.stet rules out the library's own, and accounts.tests tries each
 //   route.

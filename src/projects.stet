@@ -7,6 +7,7 @@ import server/row
 import server/verbs { Verbs }
 import ./access { Bearer, Manager, Participant, Partner, Project, Role, User }
 import ./calendar
+import ./no_body { NoBody }
 import ./values { Name, Paging }
 
 pub fn add_routes(edit router: http.Router<Bearer>) {
@@ -66,7 +67,7 @@ fn list_developers(manager: Manager, edit tx: Tx, paging: Paging) -> Page<access
   tx.page<access.Colleague>(team, "id", paging.page())
 }
 
-fn add_developer(manager: Manager, edit tx: Tx, id: Int) {
+fn add_developer(manager: Manager, edit tx: Tx, id: Int, _: NoBody) {
   developer = error.found(tx.find<access.Colleague>(access.developers(manager), id))
   tx.execute("""
     insert into {access.team(manager)} (project_id, developer_id)
@@ -75,6 +76,6 @@ fn add_developer(manager: Manager, edit tx: Tx, id: Int) {
     """)
 }
 
-fn remove_developer(manager: Manager, edit tx: Tx, id: Int) {
+fn remove_developer(manager: Manager, edit tx: Tx, id: Int, _: NoBody) {
   tx.must_change("delete from {access.team(manager)} where developer_id = {id}")
 }

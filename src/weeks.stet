@@ -9,6 +9,7 @@ import ./breakdown { Breakdown }
 import ./calendar
 import ./figures { Figures, Progress }
 import ./ledger
+import ./no_body { NoBody }
 import ./reports { Report }
 
 pub fn add_routes(edit router: http.Router<Bearer>) {
@@ -45,7 +46,7 @@ fn check_monday(week: Date) {
 }
 
 // This also closes any earlier weeks that are still open.
-fn close_week(manager: Manager, edit tx: Tx, week: Date) {
+fn close_week(manager: Manager, edit tx: Tx, week: Date, _: NoBody) {
   project = manager.on.project
   check_monday(week)
   if week < project.first_week { fail error.not_found() }
