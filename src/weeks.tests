@@ -1,7 +1,7 @@
 import keys
 import tasks
 import server/scenarios { Reply }
-import ./scenes { give_rate, line, pass_days, start_project, test_keys, with_server }
+import ./scenes { Job, give_rate, line, pass_days, start_project, test_keys, with_server }
 
 with scenarios
 with Keys, keys.KeyChecks = test_keys()
@@ -122,6 +122,45 @@ test "changes, late hours and corrections count in the open week, and not in a c
     expect by_week(shown, "planned_value") == "600.00 1750.00"
     expect by_week(shown, "earned_value") == "250.00 1650.00"
     expect by_week(shown, "actual_cost") == "400.00 150.00"
+  })
+}
+
+// It's Wednesday of the third week. The first is closed, with five stray hours as entry 2.
+fn with_stray_hours_closed() -> Job {
+  shop = start_project("shop")
+  give_rate(shop.developer, 100)
+  (login, cart, _) = (shop.plan(1000, 1, 5), shop.plan(3000, 1, 20), shop.plan(2000, 1, 20))
+  for hours in [10, 5] { _ = shop.log(login, day: 1, hours: hours) }
+  _ = shop.log(cart, day: 2, hours: 20)
+  shop.deliver(login)
+  pass_days(16)
+  expect shop.close_week(1).status() == 204
+  shop
+}
+
+test "a correction to a closed week counts in the first open one, even if that's over" {
+  with_server(() => {
+    shop = with_stray_hours_closed()
+    hours = "{shop.path}/hours"
+    expect shop.manager.api.post("{hours}/2/void", "").status() == 204
+    expect shop.close_week(8).status() == 204
+
+    expect by_week(shop.figures(), "actual_cost") == "3500.00 3000.00 3000.00"
+    expect by_week(shop.figures(), "forecast.loss") == "3000.00 0.00 0.00"
+    expect shop.manager.api.get(hours).text_at("items.1.reversed_on") == "2027-03-08"
+  })
+}
+
+test "so do late hours, for a closed week or for before the first" {
+  with_server(() => {
+    shop = with_stray_hours_closed()
+    expect shop.void(2).status() == 204
+    expect shop.log(deliverable_id: 2, day: each(3, -3), hours: 4).status() == 201
+    expect shop.close_week(8).status() == 204
+
+    expect by_week(shop.figures(), "actual_cost") == "3500.00 3400.00 3400.00"
+    expect by_week(shop.figures(), "forecast.loss") == "3000.00 0.00 0.00"
+    expect shop.manager.api.get("{shop.path}/hours").text_at("items.3.booked_on") == "2027-03-08"
   })
 }
 
