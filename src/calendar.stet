@@ -35,5 +35,8 @@ pub fn booking_day(day: Date, first_open_week: Date, today: Date) -> Date {
   claim if first_open_week <= day <= today { result == day } else { result == today }
   claim first_open_week <= result <= today
 
+  // No open day is left without a cost or a correction that's for it, or for an earlier day.
+  claim every open: Date { if open >= first_open_week and open >= day { result <= open } }
+
   if first_open_week <= day <= today { day } else { today }
 }

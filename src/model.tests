@@ -81,13 +81,13 @@ fn Totals.final_cost(self, of: Deliverable) -> Int {
   max(of.cost, max(of.terms.budget, (of.terms.budget * accepted_cost + @earned - 1) / @earned))
 }
 
-// Adds a cost to the totals of that week and those after it, or of this week if that one is closed.
-// Returns the week that it went in.
+// Adds a cost to the totals of that week and those after it, apart from any that are closed.
+// Returns the first week that it went in.
 fn Model.book(edit self, work: Work, week: Int, cost: Int) -> Int {
   @work[work].cost += cost
-  if week < @closed_weeks { return @ended_weeks.size }
-  for at in week..@ended_weeks.size { @ended_weeks[at].work[work].cost += cost }
-  week
+  first = max(week, @closed_weeks)
+  for at in first..@ended_weeks.size { @ended_weeks[at].work[work].cost += cost }
+  first
 }
 
 fn expect_status(reply: Reply, is_allowed: Bool, status: Int) {
