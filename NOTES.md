@@ -1,7 +1,7 @@
 # Notes
 
 ## Open questions for the owner
-- Is it right that a move stops at closed weeks? The ticket counts a moved cost toward the new deliverable "from the day it was booked", but rule 3 forbids that if the entry's week is closed. So such a move succeeds, closed weeks keep the old deliverable, and every open week gets the new one. A loss that stray hours caused in a closed week stays on show there.
+None.
 
 ## Rules that must always hold
 1. A deliverable never earns more than its approved budget.
@@ -37,7 +37,7 @@
 - Approving a higher or a lower budget for submitted work returns it to `open`, with its `feedback` as it was. New dates alone leave it submitted.
 - An approved change ends the estimates of the deliverables that it names, even if it was proposed before them or leaves their terms as they were.
 - Hours cost the developer's rate at the time of logging, to the nearest cent, even if they're late or re-entered. A developer with no rate can't log any.
-- Hours for a closed week, or for before the project's first, count on the day they're logged. Voiding an entry of a closed week likewise takes its cost off on the day of voiding.
+- Hours for a closed week, or for before the project's first, count from the Monday of the first open week, which is their `booked_on`. Voiding an entry that was booked in a closed week likewise takes its cost off from that Monday, which is its `reversed_on`.
 - Whoever may void an entry may move it to any deliverable of its project, even one that's accepted or has no budget. Only its deliverable changes: it keeps its cost, and estimates stay as they are.
 - A moved cost counts toward its new deliverable from the day it was booked, or from the Monday of the first open week if that's later. Voiding it then takes it off the new one.
 - A voided entry can't be moved, even to where it is. A move to a deliverable that isn't the project's gives 400, even if the entry is voided.

@@ -28,15 +28,17 @@ pub fn mondays(first: Date, last: Date) -> List<Date> {
 }
 
 // Returns the day on which a cost or a correction for `day` counts. If that day's week is closed it
-// counts today, so that it's neither lost nor written into the past.
+// counts from the first open day, so that it's neither lost nor written into a closed week.
 pub fn booking_day(day: Date, first_open_week: Date, today: Date) -> Date {
   proved require first_open_week <= today
 
-  claim if first_open_week <= day <= today { result == day } else { result == today }
+  claim if day < first_open_week { result == first_open_week } else { result == min(day, today) }
   claim first_open_week <= result <= today
 
   // No open day is left without a cost or a correction that's for it, or for an earlier day.
-  claim every open: Date { if open >= first_open_week and open >= day { result <= open } }
+  claim every open: Date {
+    if open >= first_open_week and open >= day { result <= open }
+  }
 
-  if first_open_week <= day <= today { day } else { today }
+  min(max(day, first_open_week), today)
 }

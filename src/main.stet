@@ -13,6 +13,8 @@
 // - A closed week changes, in total or by deliverable. database.stet refuses a fact that's dated in
 //   a closed week, and reports.stet proves that no other fact changes one. model.tests joins the
 //   two.
+// - An open week misses late hours or a correction. See the claims of `booking_day`, in
+//   calendar.stet, and model.tests.
 // - A move changes a project's cost, or leaves a day's on two deliverables or none. moving.stet
 //   proves how it splits an entry's days, database.stet refuses any other split, and model.tests
 //   checks the reports.

@@ -184,11 +184,16 @@ test "moves that race with each other, a voiding and a closing never lose or dou
       ["Cart 2500", "Login 1000", "Search 0"],
       ["Cart 2000", "Login 1000", "Search 500"],
     ]
-    expect with_stray_on.has(spent_by_week(shop, 8))
+    without_stray: List<Text> = ["Cart 2000", "Login 1000", "Search 0"]
+    entries = shop.manager.api.get("{shop.path}/hours")
+    if entries.json_at("items.1.reversed_on") == `"2027-03-08"` {
+      expect spent_by_week(shop, 8) == without_stray
+    } else {
+      expect with_stray_on.has(spent_by_week(shop, 8))
+    }
 
-    now_on = shop.manager.api.get("{shop.path}/hours").int_at("items.1.deliverable_id")
-    expect spent(shop)
-      == if is_voided { ["Cart 2000", "Login 1000", "Search 0"] } else { with_stray_on[now_on - 1] }
+    now_on = entries.int_at("items.1.deliverable_id")
+    expect spent(shop) == if is_voided { without_stray } else { with_stray_on[now_on - 1] }
   })
 }
 

@@ -211,3 +211,21 @@ test "upgrading reopens nothing, and work that was left submitted still needs a 
     expect client.post("/projects/1/deliverables/2/accept", "").text_at("code") == "no_budget"
   })
 }
+
+test "a correction and late hours keep the days that an older build gave them" {
+  corrections: List<Sql> = [
+    "update time_entry set reversed_on = '2027-03-01' where id = 1",
+    "insert into time_entry values (3, 1, 1, 1, '2027-02-15', 4, 400, '2027-03-01')",
+  ]
+
+  after_upgrade_from_moves(finished_rows + corrections, () => {
+    expect actual_costs() == ["2000.00", "2000.00", "1400.00"]
+    expect partner().post("/projects/1/hours/3/void", "").status() == 204
+    expect actual_costs() == ["2000.00", "2000.00", "1000.00"]
+  })
+}
+
+fn actual_costs() -> List<Text> {
+  shown = partner().get("/projects/1/figures")
+  [0, 1, 2].map(at => shown.json_at("weeks.{at}.totals.actual_cost"))
+}
