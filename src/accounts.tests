@@ -37,6 +37,27 @@ test "the admin's token is a setting, so a request can't revoke or replace it" {
   })
 }
 
+test "the list of accounts shows which tokens a dismissed partner issued" {
+  with_server(() => {
+    pat = add_person("pat", "partner")
+    expect pat.api.post("/accounts", `{"name":"cal","role":"client"}`).int_at("id") == 3
+    cal = with_token("cal", pat.api.post("/accounts/3/token", "").text_at("token"))
+    expect partner().get("/accounts").json_at("items")
+      == `[{"id":1,"name":"admin","role":"partner"},`
+        + `{"id":2,"name":"pat","role":"partner","token_issued_by":1},`
+        + `{"id":3,"name":"cal","role":"client","token_issued_by":2}]`
+
+    expect partner().delete("/accounts/2/token").status() == 204
+    expect partner().get("/accounts").json_at("items.1") == `{"id":2,"name":"pat","role":"partner"}`
+    expect partner().get("/accounts").int_at("items.2.token_issued_by") == 2
+    expect cal.get("/projects").status() == 200
+
+    expect partner().post("/accounts/3/token", "").status() == 201
+    expect partner().get("/accounts").int_at("items.2.token_issued_by") == 1
+    expect cal.get("/projects").status() == 401
+  })
+}
+
 data Issued { to: Person, works: Bool = true }
 type AccountId = Int where 1 <= it <= 5
 data TokenChange { id: AccountId, is_replaced: Bool }
