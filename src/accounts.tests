@@ -1,6 +1,6 @@
 import keys
 import tasks
-import server/scenarios { Reply, anonymous, fill_in_path, served_routes, wait }
+import server/scenarios { Reply, TestClient, anonymous, fill_in_path, served_routes, wait }
 import ./scenes {
   Person, add_person, give_rate, partner, sign_in, start_project, test_keys, with_server,
   with_token,
@@ -88,6 +88,43 @@ test "a token works exactly until a request to replace or revoke it succeeds" (
       for token in issued {
         expect token.to.api.get("/projects").status() == if token.works { 200 } else { 401 }
       }
+    }
+  })
+}
+
+// Accounts 1 to 3 are partners. `by` picks one of those who have a token.
+data Handover { by: u8, change: TokenChange }
+type Handovers = List<Handover> where 8 <= it.size <= 16
+data Held { api: TestClient, issued_by: Int? }
+
+test "each account is listed with the issuer of its present token, if it has one" (
+  handovers: Handovers,
+) {
+  with_server(() => {
+    var held = Map.of_pairs([(1, Held { api: partner(), issued_by: none })])
+    for role in ["partner", "partner", "developer", "client"] {
+      person = add_person(role, role)
+      held[person.id] = Held { api: person.api, issued_by: 1 }
+    }
+
+    for handover in handovers {
+      partners = held.keys().filter(id => id <= 3)
+      (by, id) = (partners[handover.by % partners.size], handover.change.id)
+      method = if handover.change.is_replaced { "POST" } else { "DELETE" }
+      expect held[by].api.put("/accounts/4/rate", `{"hourly_rate":1}`).status() == 204
+      reply = held[by].api.call(method, "/accounts/{id}/token", "")
+      if id == 1 {
+        expect reply.status() == 409
+      } else if handover.change.is_replaced {
+        held[id] = Held { api: with_token("new", reply.text_at("token")), issued_by: by }
+      } else {
+        expect reply.status() == 204
+        _ = held.swap_remove(id)
+      }
+
+      listed = json.parse(partner().get("/accounts").body)
+      expect listed.at("items").items().map(account => account.at("token_issued_by").opt_int())
+        == [1, 2, 3, 4, 5].map(account => held.get(account)?.issued_by)
     }
   })
 }
