@@ -25,7 +25,6 @@ None.
 - The project's manager or a partner closes a week, once it's over. It can't be reopened.
 - There's no limit on time entries but 24 hours for a day, and none on estimates.
 - Ids run in sequence across projects, so they hint at how busy the agency is.
-- Tokens that a partner issued outlast the partner's own.
 - Days are in UTC. Weeks run from Monday to Sunday, starting with the week in which the project was added.
 - A closed week is always shown as of its Sunday. A server whose clock is still before the last closed Sunday gives its reports as of that Sunday, with that week's forecast.
 - A server whose clock is behind never dates a decision, an acceptance, an estimate, hours or a correction before the first open week. Nor does it date an acceptance or an estimate before the approval of its terms, an estimate or a withdrawal before the one that it follows, or a correction before its entry. It uses that later day.

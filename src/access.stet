@@ -77,6 +77,8 @@ pub User is verbs.Caller<Bearer> {
 
 pub check Partner { user: User } where @user.role is :partner
 
+pub fn Partner.account_id(self) -> Int { @user.account_id }
+
 pub Partner is verbs.Caller<Bearer> {
   checks = ["partner"]
   fn admit(take by: SignedIn<Bearer>, _given: (), edit tx: Tx) -> Partner {

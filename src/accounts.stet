@@ -22,7 +22,14 @@ pub fn add_routes(edit router: http.Router<Bearer>) {
   router.change("DELETE /accounts/:id/token", revoke_token)
 }
 
-data Account is Json, Row { id: Id<Accounts>, name: Text, role: Role, hourly_rate: Money? }
+data Account is Json, Row {
+  id: Id<Accounts>,
+  name: Text,
+  role: Role,
+  hourly_rate: Money?,
+  token_issued_by: Int?,
+}
+
 data NewAccount is Json { name: Name, role: Role }
 
 fn add_account(partner: Partner, edit tx: Tx, new: NewAccount) -> Created<Account> {
@@ -55,13 +62,19 @@ fn check_not_admin(id: Int) {
 fn replace_token(partner: Partner, edit tx: Tx, id: Int, _: NoBody) -> http.Response {
   check_not_admin(id)
   token = auth.new_token()
-  tx.must_change(
-    "update {access.all_accounts(partner)} set token_hash = {token.hash} where id = {id}"
-  )
+  tx.must_change("""
+    update {access.all_accounts(partner)}
+    set token_hash = {token.hash}, token_issued_by = {partner.account_id()}
+    where id = {id}
+    """)
+
   http.json_with_token(201, "token", token)
 }
 
 fn revoke_token(partner: Partner, edit tx: Tx, id: Int, _: NoBody) {
   check_not_admin(id)
-  tx.must_change("update {access.all_accounts(partner)} set token_hash = null where id = {id}")
+  tx.must_change("""
+    update {access.all_accounts(partner)} set token_hash = null, token_issued_by = null
+    where id = {id}
+    """)
 }

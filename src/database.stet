@@ -394,5 +394,19 @@ pub Migrations is db.Schema {
               order by earlier.change_id desc limit 1))
         """,
     ),
+    // It's null for a token that an older build issued.
+    db.step(
+      "add_token_issued_by",
+      "alter table account add token_issued_by bigint references account",
+    ),
+    db_rules.on_update(
+      "token_names_its_issuer",
+      "account",
+      """
+        case when new.token_hash is not distinct from old.token_hash
+          then new.token_issued_by is not distinct from old.token_issued_by
+          else (new.token_issued_by is null) = (new.token_hash is null) end
+        """,
+    ),
   ]
 }

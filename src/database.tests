@@ -267,6 +267,24 @@ test "a token that an older build stored for the admin stops working, and no oth
   })
 }
 
+test "a token from an older build has no issuer, and any later one has to name its own" {
+  inserts: List<Sql> = [
+    "insert into account (name, role, token_hash) values ('dee', 'developer', sha256('old'))",
+  ]
+
+  test_db.run(main.main, Migrations.steps[..53], inserts: inserts, () => {
+    expect partner().put("/accounts/2/rate", `{"hourly_rate":80}`).status() == 204
+    expect not partner().get("/accounts").contains("token_issued_by")
+    expect with_token("dee", "old").get("/projects").status() == 200
+
+    rule = "token_names_its_issuer"
+    expect_stopped_by(rule, "update account set token_hash = sha256('new') where id = 2")
+    expect partner().post("/accounts/2/token", "").status() == 201
+    expect_stopped_by(rule, "update account set token_issued_by = 2 where id = 2")
+    expect_stopped_by(rule, "update account set token_hash = null where id = 2")
+  })
+}
+
 fn approval(id: Int, by: Int, on: Str) -> sql.Statement {
   """
     update change_request set status = 'approved', decided_by = {by}, decided_on = {on}::date

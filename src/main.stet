@@ -34,6 +34,8 @@
 // - A revoked token still works. Each kind of caller in access.stet checks it again in the
 //   request's transaction, package.stet rules out the library's own, and accounts.tests tries each
 //   route.
+// - Nobody can tell who issued a token. database.stet refuses a new one that names no issuer, and
+//   accounts.tests checks who is named.
 
 import cores
 import keys
