@@ -61,11 +61,22 @@ def fill():
     ids = [call(ADMIN, "POST", f"{project}/deliverables", named)["id"] for _ in range(DELIVERABLES)]
     assert call(ADMIN, "POST", f"{project}/deliverables", named, 409)["code"] == "quota"
 
-    terms = {"budget": BUDGET, "starts_on": "2000-01-01", "due_on": "2199-12-31"}
-    proposal = {"reason": "😀" * 2000, "lines": [{"deliverable_id": id, **terms} for id in ids]}
-    for _ in range(CHANGES):
+    # All the work is submitted after the first change, and only the last has another budget.
+    slowest = 0
+    for number in range(1, CHANGES + 1):
+        budget, status = (BUDGET, "open") if number == CHANGES else (BUDGET - 1, "submitted")
+        terms = {"budget": budget, "starts_on": "2000-01-01", "due_on": "2199-12-31"}
+        proposal = {"reason": "😀" * 2000, "lines": [{"deliverable_id": id, **terms} for id in ids]}
         change = call(ADMIN, "POST", f"{project}/changes", proposal)["id"]
+        started = time.monotonic()
         call(client, "POST", f"{project}/changes/{change}/approve")
+        slowest = max(slowest, time.monotonic() - started)
+        if number == 1:
+            for id in ids:
+                call(ADMIN, "POST", f"{project}/deliverables/{id}/submit")
+        listed = call(client, "GET", f"{project}/deliverables")["items"]
+        assert {work["status"] for work in listed} == {status}
+    print(f"the slowest approval took {slowest:.1f} s")
     assert call(ADMIN, "POST", f"{project}/changes", proposal, 409)["code"] == "quota"
     assert len(call(client, "GET", f"{project}/changes/{change}")["lines"]) == DELIVERABLES
 
@@ -154,6 +165,12 @@ def move_after_ten_years(project, weeks):
     costs = {line["id"]: line["actual_cost"] for line in lines}
     assert costs[target] == 521_000 + 24 * RATE, costs[target]
     assert sum(costs.values()) == weeks[-1]["totals"]["actual_cost"]
+
+    void = f"{project}/hours/{entries[1]['id']}/void"
+    call(ADMIN, "POST", void, {str(field): 0 for field in range(11_000)}, 400)
+    call(ADMIN, "POST", void, {})
+    assert call(ADMIN, "GET", f"{project}/hours?limit=2")["items"][1]["reversed_on"] == weeks[520]["week"]
+    assert call(ADMIN, "GET", f"{last_closed}/costs") == closed
 
 
 filled = with_server(fill)
