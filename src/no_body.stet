@@ -3,7 +3,7 @@
 import json
 import server/http
 
-pub type NoBody = http.Body where says_nothing(it.bytes), "this request takes no body"
+pub type NoBody = http.Body where says_nothing(it.bytes)
 
 data NoFields is json.Json {}
 
