@@ -47,9 +47,8 @@ test "no reply to a client depends on rates, hours, costs or estimates" {
     expect shop.close_week(1).status() == 204
     shop.agree([line(work[3], 300, 1, 12)])
     declined = shop.propose([line(work[3], 900, 1, 12)]).int_at("id")
-    expect shop.client.api.post("{shop.path}/changes/{declined}/reject", "").status() == 204
-    sent_back = "{shop.path}/deliverables/{work[1]}/reject"
-    expect shop.client.api.post(sent_back, `{"feedback":"Too slow"}`).status() == 204
+    expect shop.reject_change(declined).status() == 204
+    expect shop.reject_work(work[1], "Too slow").status() == 204
     shop.deliver(work[1])
     expect shop.propose([line(work[3], 400, 1, 12)]).status() == 201
   })

@@ -127,7 +127,7 @@ test "on its own day, an estimate ends with an acceptance or an approval that na
     declined = shop.propose([line(cart, 1, 1, 20)]).int_at("id")
     _ = shop.estimate(cart, 9000)
     _ = shop.estimate(search, 7000)
-    expect shop.client.api.post("{shop.path}/changes/{declined}/reject", "").status() == 204
+    expect shop.reject_change(declined).status() == 204
     expect listed(shop.costs(), ["estimate"]) == ["Cart 9000", "Search 7000", "Login null"]
 
     shop.agree([line(cart, 3000, 1, 20)])

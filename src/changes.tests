@@ -18,7 +18,7 @@ test "only the project's client approves a change, and only once" {
     expect game.client.api.post("{change}/approve", "").status() == 404
     expect game.approve(id).status() == 404
     expect shop.approve(id).status() == 204
-    expect shop.client.api.post("{change}/reject", "").text_at("code") == "already_decided"
+    expect shop.reject_change(id).text_at("code") == "already_decided"
 
     shown = shop.client.api.get(change)
     expect shown.text_at("status") == "approved" and shown.text_at("decided_on") == "2027-03-01"
@@ -49,14 +49,16 @@ test "of proposals or decisions that are made at once, only one stands" {
     expect proposed.sorted() == [201, 409]
 
     id = shop.client.api.get("{shop.path}/changes").int_at("items.0.id")
-    change = "{shop.path}/changes/{id}"
-    people = [shop.client, shop.client, shop.manager]
-    verbs = ["approve", "reject", "withdraw"]
-    decided = tasks.map_index(3, at => people[at].api.post("{change}/{verbs[at]}", "").status())
+    decided = tasks.map_index(3, at => match at {
+      0 => shop.approve(id).status()
+      1 => shop.reject_change(id).status()
+      else => shop.withdraw_change(id).status()
+    })
+
     expect decided.sorted() == [204, 409, 409]
 
     winner = decided.find(204) else panic("one of them won")
-    expect shop.client.api.get(change).text_at("status")
+    expect shop.client.api.get("{shop.path}/changes/{id}").text_at("status")
       == ["approved", "rejected", "withdrawn"][winner]
     expect shop.propose([line(login, 300, 1, 10)]).status() == 201
   })

@@ -177,7 +177,7 @@ fn Done.send(edit self, job: Job, write: Write) {
     }
     :withdraw(at) => if not @work[at].is_accepted {
       id = job.propose([line(@work[at].id, 1, 1, 20)]).int_at("id")
-      expect job.manager.api.post("{job.path}/changes/{id}/withdraw", "").status() == 204
+      expect job.withdraw_change(id).status() == 204
     }
     :deliver(at) => if not @work[at].is_accepted {
       job.deliver(@work[at].id)

@@ -246,7 +246,7 @@ test "no budget but its present one can be approved for work that stays submitte
     for budget in [500, 9000, 9000, 0] {
       id = shop.propose([line(login, budget, 1, 5)]).int_at("id")
       expect_stopped_by("new_budget_ends_submission", approval(id, by: 4, on: "2027-03-01"))
-      expect shop.manager.api.post("{shop.path}/changes/{id}/withdraw", "").status() == 204
+      expect shop.withdraw_change(id).status() == 204
     }
 
     send(approval(shop.propose([line(login, 1000, 2, 9)]).int_at("id"), by: 4, on: "2027-03-01"))

@@ -43,12 +43,12 @@ test "only the client accepts submitted work, or sends it back" {
       expect api.post("{path}/accept", "").status() == 403
     }
 
-    expect shop.client.api.post("{path}/reject", `{"feedback":"Too slow"}`).status() == 204
+    expect shop.reject_work(login, "Too slow").status() == 204
     expect shop.manager.api.get("{shop.path}/deliverables").text_at("items.0.feedback")
       == "Too slow"
     shop.deliver(login)
     expect shop.accept(login).text_at("code") == "already_accepted"
-    expect shop.client.api.post("{path}/reject", `{"feedback":"Oops"}`).status() == 409
+    expect shop.reject_work(login, "Oops").status() == 409
   })
 }
 
@@ -72,7 +72,7 @@ test "an accepted deliverable's budget can't change, even by an earlier proposal
     cut = shop.propose([line(login, 100, 1, 10)]).int_at("id")
     shop.deliver(login)
     expect shop.approve(cut).text_at("code") == "already_accepted"
-    expect shop.manager.api.post("{shop.path}/changes/{cut}/withdraw", "").status() == 204
+    expect shop.withdraw_change(cut).status() == 204
     expect shop.propose([line(login, 900, 1, 10)]).text_at("code") == "already_accepted"
   })
 }
@@ -87,14 +87,15 @@ test "approving another budget ends a submission, and new dates or a proposal al
     shop = start_project("shop")
     (login, cart, search) = (shop.plan(1000, 1, 10), shop.plan(1000, 1, 10), shop.plan(1000, 1, 10))
     _ = shop.submit(login)
-    _ = shop.client.api.post("{shop.path}/deliverables/{login}/reject", `{"feedback":"Too slow"}`)
+    _ = shop.reject_work(login, "Too slow")
     for id in [login, cart, search] { expect shop.submit(id).status() == 204 }
 
     lines = [line(login, 9000, 1, 10), line(cart, 800, 1, 10), line(search, 1000, 1, 20)]
-    for (person, answer) in [(shop.client, "reject"), (shop.manager, "withdraw")] {
+    for is_rejected in [true, false] {
       id = shop.propose(lines).int_at("id")
       expect statuses(shop) == ["submitted", "submitted", "submitted"]
-      expect person.api.post("{shop.path}/changes/{id}/{answer}", "").status() == 204
+      ended = if is_rejected { shop.reject_change(id) } else { shop.withdraw_change(id) }
+      expect ended.status() == 204
       expect shop.approve(id).text_at("code") == "already_decided"
       expect statuses(shop) == ["submitted", "submitted", "submitted"]
     }

@@ -38,12 +38,10 @@ fn set_up_project(name: Str, leaves_change_pending: Bool) -> Customer {
   expect manager.get("{job.path}/weeks/{first_week}/costs").status() == 200
   _ = job.log(work[1], day: 1, hours: 1)
   expect job.move(stray, work[1]).status() == 204
-  _ = client.post("{job.path}/deliverables/{work[2]}/reject", `{"feedback":"Too slow"}`)
-  for (person, answer) in [(client, "reject"), (manager, "withdraw")] {
-    id = job.propose([line(work[3], 900, 1, 12)]).int_at("id")
-    expect person.post("{job.path}/changes/{id}/{answer}", "").status() == 204
-  }
-
+  _ = job.reject_work(work[2], "Too slow")
+  raise = [line(work[3], 900, 1, 12)]
+  expect job.reject_change(job.propose(raise).int_at("id")).status() == 204
+  expect job.withdraw_change(job.propose(raise).int_at("id")).status() == 204
   if leaves_change_pending { _ = job.propose([line(work[3], 300, 1, 12)]) }
 
   // So that these lists have a second page.

@@ -175,7 +175,7 @@ fn Model.take_step(edit self, job: Job, step: Step) {
     :propose(wish) => @propose(job, wish)
     :approve => @approve(job)
     :reject => if @pending is some(change) {
-      expect job.client.api.post("{job.path}/changes/{change.id}/reject", "").status() == 204
+      expect job.reject_change(change.id).status() == 204
       @pending = none
     }
     :agree(wish) => {

@@ -80,6 +80,14 @@ pub fn Job.approve(self, change_id: Int) -> Reply {
   @client.api.post("{@path}/changes/{change_id}/approve", "")
 }
 
+pub fn Job.reject_change(self, change_id: Int) -> Reply {
+  @client.api.post("{@path}/changes/{change_id}/reject", "")
+}
+
+pub fn Job.withdraw_change(self, change_id: Int) -> Reply {
+  @manager.api.post("{@path}/changes/{change_id}/withdraw", "")
+}
+
 pub fn Job.agree(self, lines: [SentLine]) {
   expect @approve(@propose(lines).int_at("id")).status() == 204
 }
@@ -97,6 +105,11 @@ pub fn Job.submit(self, id: Int) -> Reply {
 
 pub fn Job.accept(self, id: Int) -> Reply {
   @client.api.post("{@path}/deliverables/{id}/accept", "")
+}
+
+pub fn Job.reject_work(self, id: Int, feedback: Str) -> Reply {
+  body = json.object().put("feedback", feedback).finish()
+  @client.api.post("{@path}/deliverables/{id}/reject", body)
 }
 
 pub fn Job.deliver(self, id: Int) {
