@@ -1,28 +1,12 @@
 import keys
 import server/scenarios
 import ./scenes {
-  Job, give_rate, line, listed, partner, pass_days, start_project, test_keys, totals, with_server,
+  Job, give_rate, line, listed, partner, pass_days, start_project, test_keys, with_server,
 }
+import ./shops { cart, login, new_shop, on_budget, search }
 
 with scenarios
 with Keys, keys.KeyChecks = test_keys()
-
-// The deliverables' ids.
-const login = 1
-const cart = 2
-const search = 3
-
-fn on_budget() -> Job {
-  shop = start_project("shop")
-  give_rate(shop.developer, 100)
-  expect ["Login", "Cart", "Search"].map(name => shop.add_deliverable(name))
-    == [login, cart, search]
-  shop.agree([line(login, 1000, 1, 5), line(cart, 3000, 1, 20), line(search, 2000, 1, 20)])
-  _ = shop.log(login, day: 1, hours: 10)
-  _ = shop.log(cart, day: 0, hours: 20)
-  shop.deliver(login)
-  shop
-}
 
 // Returns the entry for Extras, which has no budget.
 fn overspend(shop: Job) -> Int {
@@ -37,7 +21,7 @@ test "money that's spent within an unfinished deliverable's budget is no loss" {
     _ = shop.add_deliverable("Idea")
     expect listed(shop.costs(), ["forecast.final_cost"])
       == ["Login 1000", "Cart 3000", "Search 2000"]
-    expect totals(shop) == "3000 6000 0 0"
+    shop.expect_ranked_with(actual_cost: 3000, final_cost: 6000, loss: 0, overspent: 0)
   })
 }
 
@@ -47,7 +31,7 @@ test "the deliverable with the worst loss comes first" {
     _ = overspend(shop)
     expect listed(shop.costs(), ["forecast.final_cost", "forecast.loss", "overspent"])
       == ["Cart 4000 1000 1000", "Search 2400 400 0", "Extras 300 300 300", "Login 1200 200 200"]
-    expect totals(shop) == "5500 7900 1900 1500"
+    shop.expect_ranked_with(actual_cost: 5500, final_cost: 7900, loss: 1900, overspent: 1500)
   })
 }
 
@@ -68,11 +52,12 @@ test "an estimate sets the final cost, but never below the cost so far, and the 
       "Login null 1200 200",
       "Search 1800 1800 -200",
     ]
-    expect totals(shop) == "5500 7300 1300 1500"
-    expect shop.estimate(cart, 5000).status() == 204 and totals(shop) == "5500 8300 2300 1500"
+    shop.expect_ranked_with(actual_cost: 5500, final_cost: 7300, loss: 1300, overspent: 1500)
+    expect shop.estimate(cart, 5000).status() == 204
+    shop.expect_ranked_with(actual_cost: 5500, final_cost: 8300, loss: 2300, overspent: 1500)
     for _ in 0..2 {
       expect shop.withdraw_estimate(search).status() == 204
-      expect totals(shop) == "5500 8900 2900 1500"
+      shop.expect_ranked_with(actual_cost: 5500, final_cost: 8900, loss: 2900, overspent: 1500)
     }
 
     expect seen_by_client(shop) == seen
@@ -109,9 +94,11 @@ test "an approved change ends an estimate, and a closed week keeps it" {
 
     shop.agree([line(cart, 3500, 1, 20)])
     expect listed(shop.costs(), ["estimate", "forecast.final_cost"])[0] == "Cart null 4200"
-    expect totals(shop) == "5500 8100 1600 1000"
-    expect shop.estimate(cart, 4800).status() == 204 and totals(shop) == "5500 8700 2200 1000"
-    expect shop.void(extra_hours).status() == 204 and totals(shop) == "5200 8400 1900 700"
+    shop.expect_ranked_with(actual_cost: 5500, final_cost: 8100, loss: 1600, overspent: 1000)
+    expect shop.estimate(cart, 4800).status() == 204
+    shop.expect_ranked_with(actual_cost: 5500, final_cost: 8700, loss: 2200, overspent: 1000)
+    expect shop.void(extra_hours).status() == 204
+    shop.expect_ranked_with(actual_cost: 5200, final_cost: 8400, loss: 1900, overspent: 700)
     expect listed(shop.costs(), ["estimate"]) == ["Cart 4800", "Search null", "Login null"]
 
     expect shop.figures().json_at("weeks.0.totals.forecast.final_cost") == "8900.00"
@@ -139,32 +126,30 @@ test "on its own day, an estimate ends with an acceptance or an approval that na
 
 test "a finished project costs what it has, and a leftover estimate counts only if work resumes" {
   with_server(() => {
-    shop = start_project("shop")
-    give_rate(shop.developer, 100)
-    expect ["Login", "Cart"].map(name => shop.add_deliverable(name)) == [login, cart]
+    shop = new_shop()
     extras = shop.add_deliverable("Extras")
     shop.agree([line(login, 1000, 1, 5), line(cart, 1000, 1, 5)])
     expect shop.estimate(extras, 5000).status() == 204
     _ = shop.log(login, day: 1, hours: 10)
     shop.deliver(login)
-    expect totals(shop) == "1000 7000 5000 0"
+    shop.expect_ranked_with(actual_cost: 1000, final_cost: 7000, loss: 5000, overspent: 0)
 
     _ = shop.log(cart, day: 1, hours: 10)
     shop.deliver(cart)
     expect shop.figures().text_at("current.stage") == "finished"
-    expect totals(shop) == "2000 2000 0 0"
+    shop.expect_ranked_with(actual_cost: 2000, final_cost: 2000, loss: 0, overspent: 0)
     expect partner().get("/portfolio").json_at("ranked.0.forecast_loss") == "0.00"
     expect listed(shop.costs(), ["estimate", "forecast.final_cost"])
       == ["Login null 1000", "Cart null 1000", "Extras 5000 0"]
 
     _ = shop.log(extras, day: 1, hours: 3)
     expect listed(shop.costs(), ["estimate", "forecast.final_cost"])[0] == "Extras 5000 300"
-    expect totals(shop) == "2300 2300 300 300"
+    shop.expect_ranked_with(actual_cost: 2300, final_cost: 2300, loss: 300, overspent: 300)
 
     pass_days(7)
     shop.agree([line(shop.add_deliverable("Search"), 2000, 8, 20)])
     expect shop.figures().text_at("current.stage") == "under_way"
-    expect totals(shop) == "2300 9000 5000 300"
+    shop.expect_ranked_with(actual_cost: 2300, final_cost: 9000, loss: 5000, overspent: 300)
     expect shop.figures().json_at("weeks.0.totals.forecast.final_cost") == "2300.00"
   })
 }

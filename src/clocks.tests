@@ -2,7 +2,9 @@
 // request that reaches a copy whose clock is behind.
 import keys
 import server/scenarios { move_clock }
-import ./scenes { Job, line, listed, partner, start_project, test_keys, with_server }
+import ./scenes {
+  Job, expect_portfolio_agrees, line, listed, partner, start_project, test_keys, with_server,
+}
 
 with scenarios
 with Keys, keys.KeyChecks = test_keys()
@@ -207,12 +209,6 @@ fn Done.expect_only_accepted_budgets(self, job: Job) {
   }
 }
 
-fn expect_portfolio_agrees(job: Job) {
-  shown = job.figures()
-  list = if shown.json_at("current.forecast") == "null" { "too_early_to_judge" } else { "ranked" }
-  expect partner().get("/portfolio").json_at("{list}.0.figures") == shown.json_at("current")
-}
-
 test "whatever the clocks say, every write counts, and work earns what it was accepted at" (
   steps: Steps,
 ) {
@@ -227,7 +223,7 @@ test "whatever the clocks say, every write counts, and work earns what it was ac
       done.set_clock(step.today)
       done.send(job, step.write)
       done.expect_only_accepted_budgets(job)
-      expect_portfolio_agrees(job)
+      expect_portfolio_agrees(job.figures())
     }
 
     done.set_clock(24)

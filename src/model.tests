@@ -2,7 +2,9 @@
 // each one. The model keeps no dated facts. It writes down each week's work as that week ends.
 import keys
 import server/scenarios { Reply, move_clock }
-import ./scenes { Job, give_rate, line, partner, start_project, test_keys, with_server }
+import ./scenes {
+  Job, expect_portfolio_agrees, give_rate, line, start_project, test_keys, with_server,
+}
 
 with scenarios
 with Keys, keys.KeyChecks = test_keys()
@@ -294,8 +296,7 @@ fn Model.compare(self, job: Job, edit seen: List<(Text, Text)>) {
     if at < seen.size { expect shown == seen[at] } else { seen.push(shown) }
   }
 
-  listed = if now.is_judged() { "ranked.0" } else { "too_early_to_judge.0" }
-  expect partner().get("/portfolio").json_at("{listed}.figures") == figures.json_at("current")
+  expect_portfolio_agrees(figures)
 }
 
 fn play(steps: [Step]) {

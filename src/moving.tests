@@ -2,36 +2,13 @@ import keys
 import tasks
 import server/scenarios
 import ./scenes {
-  Job, add_person, give_rate, line, listed, partner, pass_days, start_project, test_keys, totals,
+  Job, add_person, give_rate, line, listed, partner, pass_days, start_project, test_keys,
   with_server,
 }
+import ./shops { cart, cart_hours, login, new_shop, search, stray, with_stray_hours }
 
 with scenarios
 with Keys, keys.KeyChecks = test_keys()
-
-// The deliverables' ids.
-const login = 1
-const cart = 2
-const search = 3
-
-// The entries' ids.
-const stray = 2
-const cart_hours = 3
-
-// The project is on budget, but five hours of Cart's were logged on Login, which is accepted.
-fn with_stray_hours() -> Job {
-  shop = start_project("shop")
-  give_rate(shop.developer, 100)
-  expect ["Login", "Cart", "Search"].map(name => shop.add_deliverable(name))
-    == [login, cart, search]
-  shop.agree([line(login, 1000, 1, 5), line(cart, 3000, 1, 20), line(search, 2000, 1, 20)])
-  _ = shop.log(login, day: 1, hours: 10)
-  expect shop.log(login, day: 1, hours: 5).int_at("id") == stray
-  expect shop.log(cart, day: 0, hours: 20).int_at("id") == cart_hours
-  shop.deliver(login)
-  expect totals(shop) == "3500 9000 3000 500"
-  shop
-}
 
 fn spent(shop: Job) -> List<Text> { listed(shop.costs(), ["actual_cost"]).sorted() }
 
@@ -46,7 +23,7 @@ test "an entry takes its cost wherever it's moved, until it's voided" {
     shop = with_stray_hours()
     expect shop.move(stray, cart).status() == 204
     expect spent(shop) == ["Cart 2500", "Login 1000", "Search 0"]
-    expect totals(shop) == "3500 6000 0 0"
+    shop.expect_ranked_with(actual_cost: 3500, final_cost: 6000, loss: 0, overspent: 0)
     expect shop.figures().json_at("current.earned_value") == "1000.00"
 
     // It keeps its cost at a new rate, and all else that's listed.
@@ -54,7 +31,7 @@ test "an entry takes its cost wherever it's moved, until it's voided" {
     give_rate(shop.developer, 150)
     expect shop.move_as(shop.developer.api, stray, search).status() == 204
     expect spent(shop) == ["Cart 2000", "Login 1000", "Search 500"]
-    entry = `{"id":2,"developer_id":3,"deliverable_id":`
+    entry = `{"id":3,"developer_id":3,"deliverable_id":`
     expect before.contains(entry + "2,")
     expect hours_of(shop) == before.replace(entry + "2,", entry + "3,")
     expect not before.contains("counts_from")
@@ -62,13 +39,14 @@ test "an entry takes its cost wherever it's moved, until it's voided" {
     extras = shop.add_deliverable("Extras")
     expect shop.move_as(partner(), cart_hours, extras).status() == 204
     expect listed(shop.costs(), ["overspent"])[0] == "Extras 2000"
-    expect totals(shop) == "3500 8000 2000 2000"
+    shop.expect_ranked_with(actual_cost: 3500, final_cost: 8000, loss: 2000, overspent: 2000)
     expect shop.move_as(partner(), cart_hours, cart).status() == 204
     expect spent(shop) == ["Cart 2000", "Login 1000", "Search 500"]
-    expect totals(shop) == "3500 6000 0 0"
+    shop.expect_ranked_with(actual_cost: 3500, final_cost: 6000, loss: 0, overspent: 0)
 
     for _ in 0..2 {
-      expect shop.move(stray, login).status() == 204 and totals(shop) == "3500 9000 3000 500"
+      expect shop.move(stray, login).status() == 204
+      shop.expect_ranked_with(actual_cost: 3500, final_cost: 9000, loss: 3000, overspent: 500)
     }
 
     expect shop.void(stray).status() == 204
@@ -78,7 +56,7 @@ test "an entry takes its cost wherever it's moved, until it's voided" {
     }
 
     expect spent(shop) == ["Cart 2000", "Login 1000", "Search 0"]
-    expect totals(shop) == "3000 6000 0 0"
+    shop.expect_ranked_with(actual_cost: 3000, final_cost: 6000, loss: 0, overspent: 0)
   })
 }
 
@@ -102,9 +80,11 @@ test "each closed week keeps the deliverable that it had, and every open week ge
     closed = (shop.figures().json_at("weeks.0"), shop.costs_of_week(1).body)
 
     expect shop.move_as(shop.developer.api, stray, search).status() == 204
-    expect shop.move(stray, cart).status() == 204 and totals(shop) == "3500 6000 0 0"
+    expect shop.move(stray, cart).status() == 204
+    shop.expect_ranked_with(actual_cost: 3500, final_cost: 6000, loss: 0, overspent: 0)
     expect spent_by_week(shop, 8) == ["Cart 2500", "Login 1000", "Search 0"]
-    expect shop.manager.api.get("{shop.path}/hours").text_at("items.1.booked_on") == "2027-03-01"
+    expect shop.manager.api.get("{shop.path}/hours").text_at("items.{stray - 1}.booked_on")
+      == "2027-03-01"
 
     expect shop.close_week(8).status() == 204 and shop.move(stray, search).status() == 204
     expect spent(shop) == ["Cart 2000", "Login 1000", "Search 500"]
@@ -128,9 +108,7 @@ test "a move leaves estimates as they are" {
 
 test "whoever may void an entry may move it within its project, and a refusal changes nothing" {
   with_server(() => {
-    shop = start_project("shop")
-    give_rate(shop.developer, 100)
-    expect ["Login", "Cart"].map(name => shop.add_deliverable(name)) == [login, cart]
+    shop = new_shop()
     id = shop.log(login, day: 1, hours: 24).int_at("id")
     (game, eve) = (start_project("game"), add_person("eve", "developer"))
     level = game.add_deliverable("Level")
@@ -186,13 +164,13 @@ test "moves that race with each other, a voiding and a closing never lose or dou
     ]
     without_stray: List<Text> = ["Cart 2000", "Login 1000", "Search 0"]
     entries = shop.manager.api.get("{shop.path}/hours")
-    if entries.json_at("items.1.reversed_on") == `"2027-03-08"` {
+    if entries.json_at("items.{stray - 1}.reversed_on") == `"2027-03-08"` {
       expect spent_by_week(shop, 8) == without_stray
     } else {
       expect with_stray_on.has(spent_by_week(shop, 8))
     }
 
-    now_on = entries.int_at("items.1.deliverable_id")
+    now_on = entries.int_at("items.{stray - 1}.deliverable_id")
     expect spent(shop) == if is_voided { without_stray } else { with_stray_on[now_on - 1] }
   })
 }

@@ -7,7 +7,7 @@ import server/scenarios
 import server/test_db
 import ./database
 import ./main
-import ./scenes { listed, partner, pass_days, test_keys, with_token }
+import ./scenes { by_week, listed, partner, pass_days, test_keys, with_token }
 
 with scenarios
 with Keys, keys.KeyChecks = test_keys()
@@ -219,13 +219,8 @@ test "a correction and late hours keep the days that an older build gave them" {
   ]
 
   after_upgrade_from_moves(finished_rows + corrections, () => {
-    expect actual_costs() == ["2000.00", "2000.00", "1400.00"]
+    expect by_week(partner().get("/projects/1/figures"), "actual_cost") == "2000.00 2000.00 1400.00"
     expect partner().post("/projects/1/hours/3/void", "").status() == 204
-    expect actual_costs() == ["2000.00", "2000.00", "1000.00"]
+    expect by_week(partner().get("/projects/1/figures"), "actual_cost") == "2000.00 2000.00 1000.00"
   })
-}
-
-fn actual_costs() -> List<Text> {
-  shown = partner().get("/projects/1/figures")
-  [0, 1, 2].map(at => shown.json_at("weeks.{at}.totals.actual_cost"))
 }

@@ -157,13 +157,27 @@ pub fn listed(costs: Reply, fields: [Str]) -> List<Text> {
   })
 }
 
-// Returns the actual cost, final cost, loss and overspent that the figures and the portfolio give.
-pub fn totals(shop: Job) -> Text {
-  shown = shop.figures()
-  expect partner().get("/portfolio").json_at("ranked.0.figures") == shown.json_at("current")
-  ["actual_cost", "forecast.final_cost", "forecast.loss", "overspent"]
-    .map(field => shown.json_at("current.{field}").replace(".00", ""))
+// Returns one figure for each week.
+pub fn by_week(report: Reply, figure: Str) -> Text {
+  List
+    .filled_by(report.int_at("weeks.size"), at => report.json_at("weeks.{at}.totals.{figure}"))
     .join(" ")
+}
+
+// Takes the report of the scene's only project.
+pub fn expect_portfolio_agrees(figures: Reply) {
+  list = if figures.json_at("current.forecast") == "null" { "too_early_to_judge" } else { "ranked" }
+  expect partner().get("/portfolio").json_at("{list}.0.figures") == figures.json_at("current")
+}
+
+// Checks today's amounts, both in the project's figures and in the portfolio.
+pub fn Job.expect_ranked_with(self, actual_cost: Int, final_cost: Int, loss: Int, overspent: Int) {
+  shown = @figures()
+  expect shown.json_at("current.actual_cost") == "{actual_cost}.00"
+  expect shown.json_at("current.forecast.final_cost") == "{final_cost}.00"
+  expect shown.json_at("current.forecast.loss") == "{loss}.00"
+  expect shown.json_at("current.overspent") == "{overspent}.00"
+  expect_portfolio_agrees(shown)
 }
 
 pub fn Job.estimate(self, id: Int, final_cost: Int) -> Reply {

@@ -1,17 +1,11 @@
 import keys
 import tasks
-import server/scenarios { Reply }
-import ./scenes { Job, give_rate, line, pass_days, start_project, test_keys, with_server }
+import server/scenarios
+import ./scenes { by_week, give_rate, line, pass_days, start_project, test_keys, with_server }
+import ./shops { stray }
 
 with scenarios
 with Keys, keys.KeyChecks = test_keys()
-
-// Returns one figure for each week.
-fn by_week(report: Reply, figure: Str) -> Text {
-  List
-    .filled_by(report.int_at("weeks.size"), at => report.json_at("weeks.{at}.totals.{figure}"))
-    .join(" ")
-}
 
 test "half the budget is gone with a quarter of the work done, which the client sees without costs" {
   with_server(() => {
@@ -125,37 +119,28 @@ test "changes, late hours and corrections count in the open week, and not in a c
   })
 }
 
-// It's Wednesday of the third week. The first is closed, with five stray hours as entry 2.
-fn with_stray_hours_closed() -> Job {
-  shop = start_project("shop")
-  give_rate(shop.developer, 100)
-  (login, cart, _) = (shop.plan(1000, 1, 5), shop.plan(3000, 1, 20), shop.plan(2000, 1, 20))
-  for hours in [10, 5] { _ = shop.log(login, day: 1, hours: hours) }
-  _ = shop.log(cart, day: 2, hours: 20)
-  shop.deliver(login)
-  pass_days(16)
-  expect shop.close_week(1).status() == 204
-  shop
-}
-
 test "a correction to a closed week counts in the first open one, even if that's over" {
   with_server(() => {
-    shop = with_stray_hours_closed()
+    shop = shops.with_stray_hours()
+    pass_days(16)  // It's Wednesday of the third week.
+    expect shop.close_week(1).status() == 204
     hours = "{shop.path}/hours"
-    expect shop.manager.api.post("{hours}/2/void", "").status() == 204
+    expect shop.manager.api.post("{hours}/{stray}/void", "").status() == 204
     expect shop.close_week(8).status() == 204
 
     expect by_week(shop.figures(), "actual_cost") == "3500.00 3000.00 3000.00"
     expect by_week(shop.figures(), "forecast.loss") == "3000.00 0.00 0.00"
-    expect shop.manager.api.get(hours).text_at("items.1.reversed_on") == "2027-03-08"
+    expect shop.manager.api.get(hours).text_at("items.{stray - 1}.reversed_on") == "2027-03-08"
   })
 }
 
 test "so do late hours, for a closed week or for before the first" {
   with_server(() => {
-    shop = with_stray_hours_closed()
-    expect shop.void(2).status() == 204
-    expect shop.log(deliverable_id: 2, day: each(3, -3), hours: 4).status() == 201
+    shop = shops.with_stray_hours()
+    pass_days(16)  // It's Wednesday of the third week.
+    expect shop.close_week(1).status() == 204
+    expect shop.void(stray).status() == 204
+    expect shop.log(shops.cart, day: each(3, -3), hours: 4).status() == 201
     expect shop.close_week(8).status() == 204
 
     expect by_week(shop.figures(), "actual_cost") == "3500.00 3400.00 3400.00"
