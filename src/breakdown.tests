@@ -1,9 +1,10 @@
 import keys
 import server/scenarios
 import ./scenes {
-  Job, give_rate, line, listed, partner, pass_days, start_project, test_keys, with_server,
+  Job, expect_portfolio_agrees, give_rate, line, listed, partner, pass_days, start_project,
+  test_keys, with_server,
 }
-import ./shops { cart, login, new_shop, on_budget, search }
+import ./shops { cart, login, on_budget, search, with_two_budgets_of_1000 }
 
 with scenarios
 with Keys, keys.KeyChecks = test_keys()
@@ -126,9 +127,8 @@ test "on its own day, an estimate ends with an acceptance or an approval that na
 
 test "a finished project costs what it has, and a leftover estimate counts only if work resumes" {
   with_server(() => {
-    shop = new_shop()
+    shop = with_two_budgets_of_1000()
     extras = shop.add_deliverable("Extras")
-    shop.agree([line(login, 1000, 1, 5), line(cart, 1000, 1, 5)])
     expect shop.estimate(extras, 5000).status() == 204
     _ = shop.log(login, day: 1, hours: 10)
     shop.deliver(login)
@@ -151,6 +151,44 @@ test "a finished project costs what it has, and a leftover estimate counts only 
     expect shop.figures().text_at("current.stage") == "under_way"
     shop.expect_ranked_with(actual_cost: 2300, final_cost: 9000, loss: 5000, overspent: 300)
     expect shop.figures().json_at("weeks.0.totals.forecast.final_cost") == "2300.00"
+  })
+}
+
+test "dropping the last unaccepted work finishes a project, which still bears its cost" {
+  with_server(() => {
+    shop = with_two_budgets_of_1000()
+    _ = shop.log(login, day: 1, hours: 10)
+    _ = shop.log(cart, day: 1, hours: 4)
+    pass_days(2)
+    shop.deliver(login)
+    pass_days(7)
+    shop.agree([line(cart, 0, 1, 5)])
+
+    expect shop.figures().text_at("current.stage") == "finished"
+    expect shop.figures().json_at("current.budget") == "1000.00"
+    expect shop.figures().text_at("current.forecast.finish_on") == "2027-03-03"
+    shop.expect_ranked_with(actual_cost: 1400, final_cost: 1400, loss: 400, overspent: 400)
+    expect listed(shop.costs(), ["forecast.final_cost"]) == ["Cart 400", "Login 1000"]
+  })
+}
+
+test "more scope can make a project too early to judge again, but not in a closed week" {
+  with_server(() => {
+    shop = with_two_budgets_of_1000()
+    _ = shop.log(login, day: 1, hours: 20)
+    shop.deliver(login)
+    shop.expect_ranked_with(actual_cost: 2000, final_cost: 4000, loss: 2000, overspent: 1000)
+    pass_days(7)
+    expect shop.close_week(1).status() == 204
+    shop.agree([line(shop.add_deliverable("Search"), 5000, 8, 20)])
+
+    shown = shop.figures()
+    expect shown.json_at("current.percent_complete") == "14.28"
+    expect shown.text_at("current.stage") == "too_early_to_judge"
+    expect shown.json_at("current.forecast") == "null"
+    expect shown.json_at("current.overspent") == "1000.00"
+    expect_portfolio_agrees(shown)
+    expect shown.json_at("weeks.0.totals.forecast.loss") == "2000.00"
   })
 }
 

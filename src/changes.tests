@@ -1,7 +1,7 @@
 import keys
 import tasks
 import server/scenarios
-import ./scenes { Job, line, partner, start_project, test_keys, with_server }
+import ./scenes { Job, expect_conflict, line, partner, start_project, test_keys, with_server }
 
 with scenarios
 with Keys, keys.KeyChecks = test_keys()
@@ -38,6 +38,20 @@ test "a change's lines must make sense" {
     expect shop.propose([line(login, 1, 1, 2), line(login, 2, 1, 2)]).status() == 400
     expect shop.propose([line(foreign, 1, 1, 2)]).status() == 400
     expect shop.client.api.get("{shop.path}/changes").int_at("items.size") == 0
+  })
+}
+
+test "a proposal is refused for foreign work, then for accepted work, then for a pending change" {
+  with_server(() => {
+    shop = start_project("shop")
+    (login, cart) = (shop.plan(1000, 1, 5), shop.plan(1000, 1, 5))
+    foreign = start_project("game").add_deliverable("Map")
+    shop.deliver(login)
+    expect shop.propose([line(cart, 2000, 1, 5)]).status() == 201
+
+    expect shop.propose([line(login, 1, 1, 5), line(foreign, 1, 1, 5)]).status() == 400
+    expect_conflict(shop.propose([line(login, 1, 1, 5)]), "already_accepted")
+    expect_conflict(shop.propose([line(cart, 1, 1, 5)]), "change_pending")
   })
 }
 

@@ -1,7 +1,7 @@
 import keys
 import tasks
 import server/scenarios
-import ./scenes { Job, line, partner, start_project, test_keys, with_server }
+import ./scenes { Job, expect_conflict, line, partner, start_project, test_keys, with_server }
 
 with scenarios
 with Keys, keys.KeyChecks = test_keys()
@@ -103,10 +103,7 @@ test "approving another budget ends a submission, and new dates or a proposal al
     shop.agree(lines)
     expect statuses(shop) == ["open", "open", "submitted"]
     expect shop.client.api.get("{shop.path}/deliverables").text_at("items.0.feedback") == "Too slow"
-    for id in [login, cart] {
-      refusal = shop.accept(id)
-      expect refusal.status() == 409 and refusal.text_at("code") == "not_submitted"
-    }
+    for id in [login, cart] { expect_conflict(shop.accept(id), "not_submitted") }
 
     expect shop.accept(search).status() == 204
     expect shop.figures().json_at("current.earned_value") == "1000.00"
@@ -136,5 +133,39 @@ test "an acceptance that races with a new budget earns that only after a new sub
       "[204, 204, 409] submitted 0.00",
       "[204, 204, 204] accepted 9000.00",
     ].has("{replies.map(reply => reply.status())} {statuses(shop)[0]} {earned}")
+  })
+}
+
+test "an approval that's refused leaves the change pending, and its other work submitted" {
+  with_server(() => {
+    shop = start_project("shop")
+    (login, cart) = (shop.plan(1000, 1, 10), shop.plan(1000, 1, 10))
+    for id in [login, cart] { expect shop.submit(id).status() == 204 }
+    raise = shop.propose([line(login, 2000, 1, 10), line(cart, 2000, 1, 10)]).int_at("id")
+    expect shop.accept(cart).status() == 204
+
+    expect_conflict(shop.approve(raise), "already_accepted")
+    expect shop.client.api.get("{shop.path}/changes/{raise}").text_at("status") == "pending"
+    expect statuses(shop) == ["submitted", "accepted"]
+    expect shop.client.api.get("{shop.path}/deliverables").json_at("items.0.budget") == "1000.00"
+    expect shop.accept(login).status() == 204
+    expect shop.figures().json_at("current.earned_value") == "2000.00"
+  })
+}
+
+test "work is submitted once at a time, and keeps the feedback of its last rejection" {
+  with_server(() => {
+    shop = start_project("shop")
+    login = shop.plan(1000, 1, 10)
+    for feedback in ["Too slow", "Wrong logo"] {
+      expect shop.submit(login).status() == 204
+      expect_conflict(shop.submit(login), "already_submitted")
+      expect shop.reject_work(login, feedback).status() == 204
+    }
+
+    shop.deliver(login)
+    expect statuses(shop) == ["accepted"]
+    expect shop.client.api.get("{shop.path}/deliverables").text_at("items.0.feedback")
+      == "Wrong logo"
   })
 }

@@ -2,8 +2,8 @@ import keys
 import tasks
 import server/scenarios
 import ./scenes {
-  Job, add_person, give_rate, line, listed, partner, pass_days, start_project, test_keys,
-  with_server,
+  Job, add_person, expect_conflict, give_rate, line, listed, partner, pass_days, start_project,
+  test_keys, with_server,
 }
 import ./shops { cart, cart_hours, login, new_shop, search, stray, with_stray_hours }
 
@@ -50,10 +50,7 @@ test "an entry takes its cost wherever it's moved, until it's voided" {
     }
 
     expect shop.void(stray).status() == 204
-    for id in [cart, login] {
-      refusal = shop.move(stray, id)
-      expect refusal.status() == 409 and refusal.text_at("code") == "already_voided"
-    }
+    for id in [cart, login] { expect_conflict(shop.move(stray, id), "already_voided") }
 
     expect spent(shop) == ["Cart 2000", "Login 1000", "Search 0"]
     shop.expect_ranked_with(actual_cost: 3000, final_cost: 6000, loss: 0, overspent: 0)
@@ -129,6 +126,17 @@ test "whoever may void an entry may move it within its project, and a refusal ch
     expect shop.move(99, login).status() == 404
     expect shop.move_as(partner(), foreign_entry, login).status() == 404
     expect (hours_of(shop), hours_of(game)) == before and spent(shop) == ["Cart 2400"]
+  })
+}
+
+test "a move is refused for a missing entry, then for foreign work, then for a voided entry" {
+  with_server(() => {
+    shop = with_stray_hours()
+    foreign = start_project("game").add_deliverable("Level")
+    expect shop.void(stray).status() == 204
+    expect shop.move(99, foreign).status() == 404
+    expect shop.move(stray, foreign).status() == 400
+    expect_conflict(shop.move(stray, cart), "already_voided")
   })
 }
 

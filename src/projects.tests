@@ -1,6 +1,9 @@
 import keys
 import server/scenarios
-import ./scenes { add_person, partner, project_body, start_project, test_keys, with_server }
+import ./scenes {
+  add_person, entry_body, expect_conflict, partner, project_body, start_project, test_keys,
+  with_server,
+}
 
 with scenarios
 with Keys, keys.KeyChecks = test_keys()
@@ -42,5 +45,29 @@ test "people who are taken off a project lose it" {
     for person in [shop.manager, shop.developer, shop.client] {
       expect person.api.get(shop.path).status() == 404
     }
+  })
+}
+
+test "a manager can't replace a project's details, or learn that way whether it exists" {
+  with_server(() => {
+    (shop, mia) = (start_project("shop"), add_person("mia", "manager"))
+    for path in [shop.path, "/projects/99"] {
+      expect mia.api.get(path).status() == 404
+      expect mia.api.put(path, project_body("shop", mia, shop.client)).status() == 403
+    }
+  })
+}
+
+test "someone who repeats a write after leaving the project is only told that it was done" {
+  with_server(() => {
+    shop = start_project("shop")
+    (hours, body) = ("{shop.path}/hours", entry_body(shop.add_deliverable("Login"), 1, 1))
+    with_key = shop.developer.api.with_header("idempotency-key", "monday")
+    expect with_key.post(hours, body).status() == 201
+    expect shop.manager.api.delete("{shop.path}/developers/{shop.developer.id}").status() == 204
+
+    expect_conflict(with_key.post(hours, body), "already_done")
+    expect shop.developer.api.post(hours, body).status() == 404
+    expect shop.manager.api.get(hours).int_at("items.size") == 1
   })
 }

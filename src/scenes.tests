@@ -25,6 +25,10 @@ pub fn with_token(name: Str, token: Str) -> TestClient {
 
 pub fn partner() -> TestClient { with_token("admin", admin_token) }
 
+pub fn expect_conflict(reply: Reply, code: Str) {
+  expect reply.status() == 409 and reply.text_at("code") == code
+}
+
 pub data Person { id: Int, api: TestClient }
 
 pub fn add_person(name: Str, role: Str) -> Person {

@@ -18,6 +18,12 @@ pub fn new_shop() -> Job {
   shop
 }
 
+pub fn with_two_budgets_of_1000() -> Job {
+  shop = new_shop()
+  shop.agree([line(login, 1000, 1, 5), line(cart, 1000, 1, 5)])
+  shop
+}
+
 // Login has cost its 1000 and is accepted. Cart has cost 2000 of 3000, and Search none of 2000.
 pub fn on_budget() -> Job {
   shop = new_shop()
