@@ -1,29 +1,11 @@
 import keys
 import sql
 import server/scenarios
-import server/test_db
-import ./main
 import ./samples { march }
-import ./scenes { line, partner, pass_days, start_project, test_keys, with_server, with_token }
+import ./scenes { expect_stopped_by, line, pass_days, send, start_project, test_keys, with_server }
 
 with scenarios
 with Keys, keys.KeyChecks = test_keys()
-
-// Sends a write that no route would.
-fn send(statement: sql.Statement) {
-  with db.Pool = db.new_pool(), db.Db = test_db.of_scene() {
-    db.transaction(tx => tx.must_change(statement))
-  }
-}
-
-fn expect_stopped_by(rule: Str, statement: sql.Statement) {
-  send(statement) catch e {
-    expect "{e}".contains(rule)
-    return
-  }
-
-  panic("the database allowed the write")
-}
 
 test "the database itself guards closed weeks, earned budgets and the client's say" {
   with_server(() => {
@@ -250,38 +232,6 @@ test "no budget but its present one can be approved for work that stays submitte
     }
 
     send(approval(shop.propose([line(login, 1000, 2, 9)]).int_at("id"), by: 4, on: "2027-03-01"))
-  })
-}
-
-test "a token that an older build stored for the admin stops working, and no other does" {
-  older_steps = Migrations.steps[..30]  // those before admin_has_no_stored_token
-  inserts: List<Sql> = [
-    "update account set token_hash = sha256('stale') where id = 1",
-    "insert into account (name, role, token_hash) values ('pat', 'partner', sha256('current'))",
-  ]
-
-  test_db.run(main.main, older_steps, inserts: inserts, () => {
-    expect with_token("thief", "stale").get("/accounts").status() == 401
-    expect with_token("pat", "current").get("/accounts").status() == 200
-    expect partner().get("/accounts").status() == 200
-  })
-}
-
-test "a token from an older build has no issuer, and any later one has to name its own" {
-  inserts: List<Sql> = [
-    "insert into account (name, role, token_hash) values ('dee', 'developer', sha256('old'))",
-  ]
-
-  test_db.run(main.main, Migrations.steps[..53], inserts: inserts, () => {
-    expect partner().put("/accounts/2/rate", `{"hourly_rate":80}`).status() == 204
-    expect not partner().get("/accounts").contains("token_issued_by")
-    expect with_token("dee", "old").get("/projects").status() == 200
-
-    rule = "token_names_its_issuer"
-    expect_stopped_by(rule, "update account set token_hash = sha256('new') where id = 2")
-    expect partner().post("/accounts/2/token", "").status() == 201
-    expect_stopped_by(rule, "update account set token_issued_by = 2 where id = 2")
-    expect_stopped_by(rule, "update account set token_hash = null where id = 2")
   })
 }
 

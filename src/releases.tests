@@ -1,18 +1,26 @@
-// A release may add figures to a closed week, but never change one. None is stored, so these tests
-// hold each forecast's closed weeks to what they showed. Only ever add to what they expect.
+// Each test here starts this build on a database that an older release left.
 import keys
 import sql
-import server/db { Schema }
 import server/scenarios
 import server/test_db
-import ./database
+import ./database { Release }
 import ./main
-import ./scenes { by_week, listed, partner, pass_days, test_keys, with_token }
+import ./scenes { by_week, expect_stopped_by, listed, partner, pass_days, test_keys, with_token }
 
 with scenarios
 with Keys, keys.KeyChecks = test_keys()
 
+fn after_upgrade_from(older: Release, inserts: [Sql], scene: fn()) {
+  steps = Release.all[..Int(older) + 1].flat_map(release => release.steps())
+  test_db.run(main.main, steps, inserts: inserts, scene)
+}
+
+// ## Closed weeks
+// A release may add figures to a closed week, but never change one. None is stored, so these tests
+// hold each forecast's closed weeks to what they showed. Only ever add to what they expect.
+
 // Login has cost its 1000 and is accepted. Cart has cost 2000 of 3000, and Search none of 2000.
+// The first week is closed, and the second is over.
 const old_rows: List<Sql> = [
   "insert into project values (1, 'Shop', 1, 1, '2027-02-15', '2027-02-15')",
   "insert into deliverable (project_id, name) values (1, 'Login'), (1, 'Cart'), (1, 'Search')",
@@ -35,12 +43,6 @@ const old_rows: List<Sql> = [
     """,
   "update project set first_open_week = '2027-02-22'",
 ]
-
-// The older build has closed the project's first week. Its second is over, but still open.
-fn after_upgrade(scene: fn()) {
-  older_steps = database.Migrations.steps[..31]  // those up to admin_has_no_stored_token
-  test_db.run(main.main, older_steps, inserts: old_rows, scene)
-}
 
 const first_week: Text = `{"as_of":"2027-02-21","stage":"under_way","budget":6000.00,`
   + `"planned_value":1000.00,"earned_value":1000.00,"percent_complete":16.66,`
@@ -84,7 +86,7 @@ fn expect_both_weeks() {
 }
 
 test "a week that an older build closed keeps its forecast, and later weeks get the new one" {
-  after_upgrade(() => {
+  after_upgrade_from(:clocks_and_admin_token, old_rows, () => {
     expect_both_weeks()
     for week in ["2027-02-15", "2027-02-22", "2027-03-01"] {
       expect partner().post("/projects/1/weeks/{week}/close", "").status() == 204
@@ -96,18 +98,12 @@ test "a week that an older build closed keeps its forecast, and later weeks get 
   })
 }
 
-// Starts from the rows of the first build that could move hours.
-fn after_upgrade_from_moves(rows: [Sql], scene: fn()) {
-  older_steps = database.Migrations.steps[..53]  // those up to dropping entry_keeps_its_deliverable
-  test_db.run(main.main, older_steps, inserts: rows, scene)
-}
-
 test "weeks that two older builds closed each keep their own forecast" {
   closing: List<Sql> = [
     "update project set first_open_week = '2027-03-01', by_deliverable_from = '2027-02-22'",
   ]
 
-  after_upgrade_from_moves(old_rows + closing, () => {
+  after_upgrade_from(:moving_hours, old_rows + closing, () => {
     expect_both_weeks()
     pass_days(7)
     expect partner().post("/projects/1/weeks/2027-03-01/close", "").status() == 204
@@ -166,7 +162,7 @@ fn expect_finished_weeks() {
 }
 
 test "a finished project's leftover estimate counts only in the week that an older build closed" {
-  after_upgrade_from_moves(finished_rows, () => {
+  after_upgrade_from(:moving_hours, finished_rows, () => {
     expect_finished_weeks()
     for week in ["2027-02-15", "2027-02-22", "2027-03-01"] {
       expect partner().post("/projects/1/weeks/{week}/close", "").status() == 204
@@ -179,6 +175,8 @@ test "a finished project's leftover estimate counts only in the week that an old
         + `"first_open_week":"2027-03-08"}`
   })
 }
+
+// ## Submissions and hours
 
 // Login and Cart were submitted at 1000. An older build left them so at 9000 and at nothing. The
 // pending change only moves Login's due date.
@@ -204,7 +202,7 @@ const submitted_rows: List<Sql> = [
 ]
 
 test "upgrading reopens nothing, and work that was left submitted still needs a budget" {
-  after_upgrade_from_moves(submitted_rows, () => {
+  after_upgrade_from(:moving_hours, submitted_rows, () => {
     client = with_token("cal", "old")
     expect client.post("/projects/1/changes/3/approve", "").status() == 204
     expect client.post("/projects/1/deliverables/1/accept", "").status() == 204
@@ -218,9 +216,42 @@ test "a correction and late hours keep the days that an older build gave them" {
     "insert into time_entry values (3, 1, 1, 1, '2027-02-15', 4, 400, '2027-03-01')",
   ]
 
-  after_upgrade_from_moves(finished_rows + corrections, () => {
+  after_upgrade_from(:moving_hours, finished_rows + corrections, () => {
     expect by_week(partner().get("/projects/1/figures"), "actual_cost") == "2000.00 2000.00 1400.00"
     expect partner().post("/projects/1/hours/3/void", "").status() == 204
     expect by_week(partner().get("/projects/1/figures"), "actual_cost") == "2000.00 2000.00 1000.00"
+  })
+}
+
+// ## Tokens
+
+test "a token that an older build stored for the admin stops working, and no other does" {
+  inserts: List<Sql> = [
+    "update account set token_hash = sha256('stale') where id = 1",
+    "insert into account (name, role, token_hash) values ('pat', 'partner', sha256('current'))",
+  ]
+
+  after_upgrade_from(:stricter_decisions, inserts, () => {
+    expect with_token("thief", "stale").get("/accounts").status() == 401
+    expect with_token("pat", "current").get("/accounts").status() == 200
+    expect partner().get("/accounts").status() == 200
+  })
+}
+
+test "a token from an older build has no issuer, and any later one has to name its own" {
+  inserts: List<Sql> = [
+    "insert into account (name, role, token_hash) values ('dee', 'developer', sha256('old'))",
+  ]
+
+  after_upgrade_from(:moving_hours, inserts, () => {
+    expect partner().put("/accounts/2/rate", `{"hourly_rate":80}`).status() == 204
+    expect not partner().get("/accounts").contains("token_issued_by")
+    expect with_token("dee", "old").get("/projects").status() == 200
+
+    rule = "token_names_its_issuer"
+    expect_stopped_by(rule, "update account set token_hash = sha256('new') where id = 2")
+    expect partner().post("/accounts/2/token", "").status() == 201
+    expect_stopped_by(rule, "update account set token_issued_by = 2 where id = 2")
+    expect_stopped_by(rule, "update account set token_hash = null where id = 2")
   })
 }

@@ -2,6 +2,7 @@
 // clock. Each scene starts on Monday 2027-03-01.
 import json
 import keys { FakeKeys }
+import sql
 import time { Date }
 import server/db { Schema }
 import server/scenarios { Reply, TestClient, as_user, kill, start, wait }
@@ -202,4 +203,20 @@ pub fn pass_days(days: Int) {
 
 pub fn Job.close_week(self, monday: Int) -> Reply {
   @manager.api.post("{@path}/weeks/{march(monday)}/close", "")
+}
+
+// Sends a write that no route would.
+pub fn send(statement: sql.Statement) {
+  with db.Pool = db.new_pool(), db.Db = test_db.of_scene() {
+    db.transaction(tx => tx.must_change(statement))
+  }
+}
+
+pub fn expect_stopped_by(rule: Str, statement: sql.Statement) {
+  send(statement) catch e {
+    expect "{e}".contains(rule)
+    return
+  }
+
+  panic("the database allowed the write")
 }
