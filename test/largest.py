@@ -1,7 +1,9 @@
 #!/usr/bin/env python3
-"""Fills one project to its quotas with the largest values, and reads it back after a restart.
-Then gives it ten years of weeks, each with a cost and an estimate for every deliverable.
-Every tenth week's entries were moved after it closed."""
+"""Runs the largest project through the built program, which is restarted between these parts.
+1. Fills it to its quotas with the largest values. On the way, a change reopens 500 submissions.
+2. Reads it back.
+3. Gives it ten years of weeks, and reads those. Then closes them, moves and voids entries,
+   and has a voiding refuse nearly the largest body."""
 import datetime
 import json
 import os
@@ -57,10 +59,31 @@ def fill():
     details = {"name": "😀" * 100, "manager_id": 1, "client_id": client_id}
     project = f"/projects/{call(ADMIN, 'POST', '/projects', details)['id']}"
 
+    ids = fill_deliverables(project)
+    fill_changes_and_check_reopening(project, client, ids)
+    for id in ids[: DELIVERABLES // 2]:
+        call(ADMIN, "POST", f"{project}/deliverables/{id}/submit")
+        call(client, "POST", f"{project}/deliverables/{id}/accept")
+
+    call(ADMIN, "PUT", f"/accounts/{developer_id}/rate", {"hourly_rate": RATE})
+    call(ADMIN, "PUT", f"{project}/developers/{developer_id}")
+    entry = {"deliverable_id": ids[0], "worked_on": str(datetime.date.today()), "hours": 24}
+    call(developer, "POST", f"{project}/hours", entry)
+
+    for id in ids[DELIVERABLES // 2 :]:
+        call(ADMIN, "PUT", f"{project}/deliverables/{id}/estimate", {"final_cost": BUDGET})
+    call(ADMIN, "DELETE", f"{project}/deliverables/{ids[-1]}/estimate")
+    return project, client
+
+
+def fill_deliverables(project):
     named = {"name": "😀" * 100}
     ids = [call(ADMIN, "POST", f"{project}/deliverables", named)["id"] for _ in range(DELIVERABLES)]
     assert call(ADMIN, "POST", f"{project}/deliverables", named, 409)["code"] == "quota"
+    return ids
 
+
+def fill_changes_and_check_reopening(project, client, ids):
     # All the work is submitted after the first change, and only the last has another budget.
     slowest = 0
     for number in range(1, CHANGES + 1):
@@ -80,20 +103,6 @@ def fill():
     assert call(ADMIN, "POST", f"{project}/changes", proposal, 409)["code"] == "quota"
     assert len(call(client, "GET", f"{project}/changes/{change}")["lines"]) == DELIVERABLES
 
-    for id in ids[: DELIVERABLES // 2]:
-        call(ADMIN, "POST", f"{project}/deliverables/{id}/submit")
-        call(client, "POST", f"{project}/deliverables/{id}/accept")
-
-    call(ADMIN, "PUT", f"/accounts/{developer_id}/rate", {"hourly_rate": RATE})
-    call(ADMIN, "PUT", f"{project}/developers/{developer_id}")
-    entry = {"deliverable_id": ids[0], "worked_on": str(datetime.date.today()), "hours": 24}
-    call(developer, "POST", f"{project}/hours", entry)
-
-    for id in ids[DELIVERABLES // 2 :]:
-        call(ADMIN, "PUT", f"{project}/deliverables/{id}/estimate", {"final_cost": BUDGET})
-    call(ADMIN, "DELETE", f"{project}/deliverables/{ids[-1]}/estimate")
-    return project, client
-
 
 def read_back(project, client):
     progress = call(client, "GET", f"{project}/progress")["current"]
@@ -111,7 +120,8 @@ def read_back(project, client):
 
 
 def add_ten_years():
-    # No route can write the past, and the database's rules would refuse it.
+    # Each week has a cost and an estimate for every deliverable, and every tenth week's entries were
+    # moved after it closed. No route can write the past, and the database's rules would refuse it.
     tables = ["project", "change_request", "deliverable", "time_entry", "closed_share", "estimate"]
     past = """
         update project set first_week = first_week - 3640, first_open_week = first_week - 3640;
@@ -149,31 +159,40 @@ def read_ten_years(project):
     return weeks
 
 
-def move_after_ten_years(project, weeks):
-    last_closed = f"{project}/weeks/{weeks[519]['week']}"
-    call(ADMIN, "POST", f"{last_closed}/close")
-    closed = call(ADMIN, "GET", f"{last_closed}/costs")
-
+def check_moves(project, weeks):
     # The first is the costliest entry there can be, and the second is from a closed week.
     entries = call(ADMIN, "GET", f"{project}/hours?limit=2")["items"]
     target = min({1, 2, 3} - {entry["deliverable_id"] for entry in entries})
     for entry in entries:
         call(ADMIN, "POST", f"{project}/hours/{entry['id']}/move", {"deliverable_id": target})
 
-    assert call(ADMIN, "GET", f"{last_closed}/costs") == closed
     lines = call(ADMIN, "GET", f"{project}/costs")["deliverables"]
     costs = {line["id"]: line["actual_cost"] for line in lines}
     assert costs[target] == 521_000 + 24 * RATE, costs[target]
     assert sum(costs.values()) == weeks[-1]["totals"]["actual_cost"]
 
-    void = f"{project}/hours/{entries[1]['id']}/void"
-    call(ADMIN, "POST", void, {str(field): 0 for field in range(11_000)}, 400)
-    call(ADMIN, "POST", void, {})
-    assert call(ADMIN, "GET", f"{project}/hours?limit=2")["items"][1]["reversed_on"] == weeks[520]["week"]
+
+def check_voiding_refuses_a_body(project, entry):
+    body = {str(field): 0 for field in range(11_000)}
+    call(ADMIN, "POST", f"{project}/hours/{entry['id']}/void", body, 400)
+
+
+def correct_after_ten_years(project, weeks):
+    last_closed = f"{project}/weeks/{weeks[519]['week']}"
+    call(ADMIN, "POST", f"{last_closed}/close")
+    closed = call(ADMIN, "GET", f"{last_closed}/costs")
+
+    check_moves(project, weeks)
+    assert call(ADMIN, "GET", f"{last_closed}/costs") == closed
+
+    old_entry = lambda: call(ADMIN, "GET", f"{project}/hours?limit=2")["items"][1]
+    check_voiding_refuses_a_body(project, old_entry())
+    call(ADMIN, "POST", f"{project}/hours/{old_entry()['id']}/void", {})
+    assert old_entry()["reversed_on"] == weeks[520]["week"]
     assert call(ADMIN, "GET", f"{last_closed}/costs") == closed
 
 
-filled = with_server(fill)
-with_server(lambda: read_back(*filled))
+project, client = with_server(fill)
+with_server(lambda: read_back(project, client))
 add_ten_years()
-with_server(lambda: move_after_ten_years(filled[0], read_ten_years(filled[0])))
+with_server(lambda: correct_after_ten_years(project, read_ten_years(project)))
