@@ -16,6 +16,7 @@ import server/row
 import server/row_ids { Id }
 import server/tables
 import server/verbs
+import ./calendar
 import ./values { HourlyRate }
 
 // ## Callers
@@ -218,6 +219,16 @@ pub Project is Json {
 }
 
 pub Project is row_ids.Searchable
+
+// Returns the day to date a new fact with, which is usually today. But another copy of the server,
+// whose clock is ahead, may have closed this week, or given a later day to what the fact `follows`.
+pub fn Project.day_of_write(self, follows: Date? = none) -> Date {
+  claim result >= @first_open_week
+  claim if follows is some(earlier) { result >= earlier }
+
+  open_day = max(calendar.today(), @first_open_week)
+  max(open_day, follows else open_day)
+}
 
 pub type Assignments {}
 Assignments is tables.Shared { name = "assignment" }

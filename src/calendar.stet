@@ -3,14 +3,6 @@ import time { Date }
 
 pub fn today() -> Date { time.date(Clock.now()) }
 
-// Another copy of the server may have a clock that's ahead of this one's. So a new fact is dated no
-// earlier than what it follows.
-pub fn today_or_later(earliest: Date) -> Date {
-  claim result >= earliest
-
-  max(today(), earliest)
-}
-
 pub fn days_after(day: Date, days: Int) -> Date {
   claim time.epoch_day(result) == time.epoch_day(day) + days
 

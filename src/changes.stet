@@ -115,33 +115,39 @@ fn lines_of(participant: Participant, edit tx: Tx, id: Int) -> List<Line> {
 }
 
 fn approve(client: Client, edit tx: Tx, id: Int, _: NoBody) {
-  deliverables.reopen_if_budget_differs(client, edit tx, id)  // A refusal below undoes this.
-  decide(client.on, edit tx, access.changes_to_decide(client), id, :approved)
+  check_pending(client.on, edit tx, id)
+
+  // One of its deliverables may have been accepted since it was proposed.
+  check_none_accepted(client.on, edit tx, lines_of(client.on, edit tx, id))
+
+  deliverables.reopen_if_budget_differs(client, edit tx, id)
+  save_decision(client.on, edit tx, access.changes_to_decide(client), id, :approved)
 }
 
 fn reject(client: Client, edit tx: Tx, id: Int, _: NoBody) {
-  decide(client.on, edit tx, access.changes_to_decide(client), id, :rejected)
+  check_pending(client.on, edit tx, id)
+  save_decision(client.on, edit tx, access.changes_to_decide(client), id, :rejected)
 }
 
 fn withdraw(manager: Manager, edit tx: Tx, id: Int, _: NoBody) {
-  decide(manager.on, edit tx, access.changes_to_propose(manager), id, :withdrawn)
+  check_pending(manager.on, edit tx, id)
+  save_decision(manager.on, edit tx, access.changes_to_propose(manager), id, :withdrawn)
 }
 
-fn decide(
+fn check_pending(participant: Participant, edit tx: Tx, id: Int) {
+  if error.found(tx.find<Change>(access.changes(participant), id)).status != :pending {
+    fail error.conflict("That change has already been decided.", code: "already_decided")
+  }
+}
+
+fn save_decision(
   by: Participant,
   edit tx: Tx,
   changes: sql.Writable<Changes, sql.Everyone>,
   id: Int,
   status: Status,
 ) {
-  if error.found(tx.find<Change>(changes, id)).status != :pending {
-    fail error.conflict("That change has already been decided.", code: "already_decided")
-  }
-
-  // One of its deliverables may have been accepted since it was proposed.
-  if status == :approved { check_none_accepted(by, edit tx, lines_of(by, edit tx, id)) }
-
-  today = calendar.today_or_later(by.project.first_open_week)
+  today = by.project.day_of_write()
   tx.must_change("""
     update {changes}
     set status = {status}, decided_by = {by.account_id}, decided_on = {today}

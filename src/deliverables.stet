@@ -9,7 +9,6 @@ import server/http { Created }
 import server/row
 import server/verbs { Verbs }
 import ./access { Bearer, Client, Manager, Participant }
-import ./calendar
 import ./no_body { NoBody }
 import ./values { Added, Money, Name, Paging, Remark, max_deliverables }
 
@@ -35,9 +34,18 @@ fn add_deliverable(manager: Manager, edit tx: Tx, new: NewDeliverable) -> Create
     """)))
 }
 
-type Status = open | submitted | accepted
+pub type Status = open | submitted | accepted
 Status is Json
-Status is Row
+pub Status is Row
+
+// The reply to a request that can't be made of a deliverable with this status.
+pub fn Status.refusal(self) -> error.Error {
+  match self {
+    :open => error.conflict("That deliverable hasn't been submitted.", code: "not_submitted")
+    :submitted => error.conflict("That deliverable is with the client.", code: "already_submitted")
+    :accepted => error.conflict("That deliverable has been accepted.", code: "already_accepted")
+  }
+}
 
 // The budget and the schedule are none until a change to them has been approved.
 data Deliverable is Row {
@@ -57,15 +65,32 @@ Deliverable is Json {
   skip approved_on
 }
 
+pub data ApprovedLine is Row {
+  change_id: Int,
+  deliverable_id: Int,
+  budget: Money,
+  starts_on: Date,
+  due_on: Date,
+  approved_on: Date,
+}
+
+// The database keeps the ids of approved changes in order of approval.
+pub fn approved_lines(participant: Participant) -> sql.Rows<ApprovedLine> {
+  """
+    select change_id, deliverable_id, budget, starts_on, due_on, decided_on as approved_on
+    from {access.lines(participant)}
+    join {access.changes(participant)} on change_request.id = change_line.change_id
+    where change_request.status = 'approved'
+    """
+}
+
 fn with_approved_terms(participant: Participant) -> sql.Rows<Deliverable> {
   """
     select deliverable.*, terms.budget, terms.starts_on, terms.due_on, terms.approved_on
     from {access.deliverables(participant)} left join lateral (
-      select budget, starts_on, due_on, decided_on as approved_on
-      from {access.lines(participant)}
-      join {access.changes(participant)} on change_request.id = change_line.change_id
-      where change_line.deliverable_id = deliverable.id and change_request.status = 'approved'
-      order by change_line.change_id desc limit 1) terms on true
+      select * from {approved_lines(participant)} line
+      where deliverable_id = deliverable.id
+      order by change_id desc limit 1) terms on true
     """
 }
 
@@ -75,12 +100,8 @@ fn list_deliverables(participant: Participant, edit tx: Tx, paging: Paging) -> P
 
 fn find_with_status(participant: Participant, edit tx: Tx, id: Int, status: Status) -> Deliverable {
   deliverable = error.found(tx.find<Deliverable>(with_approved_terms(participant), id))
-  if deliverable.status == status { return deliverable }
-  fail match deliverable.status {
-    :open => error.conflict("That deliverable hasn't been submitted.", code: "not_submitted")
-    :submitted => error.conflict("That deliverable is with the client.", code: "already_submitted")
-    :accepted => error.conflict("That deliverable has been accepted.", code: "already_accepted")
-  }
+  if deliverable.status != status { fail deliverable.status.refusal() }
+  deliverable
 }
 
 fn Deliverable.check_funded(self) {
@@ -100,7 +121,7 @@ fn accept(client: Client, edit tx: Tx, id: Int, _: NoBody) {
   deliverable.check_funded()
 
   approved_on = deliverable.approved_on else panic("a budget comes from an approved change")
-  today = calendar.today_or_later(max(client.on.project.first_open_week, approved_on))
+  today = client.on.project.day_of_write(follows: approved_on)
   tx.must_change("""
     update {access.deliverables_to_review(client)}
     set status = 'accepted', accepted_by = {client.on.account_id}, accepted_on = {today}

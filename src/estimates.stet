@@ -9,7 +9,7 @@ import server/db { Tx }
 import server/http
 import server/verbs { Verbs }
 import ./access { Bearer, Manager }
-import ./calendar
+import ./deliverables
 import ./no_body { NoBody }
 import ./values { EstimatedCost }
 
@@ -29,28 +29,23 @@ fn withdraw_estimate(manager: Manager, edit tx: Tx, id: Int, _: NoBody) {
 }
 
 // `last_day` is the latest on which the deliverable had an approval or an estimate.
-data SoFar is Row { accepted_on: Date?, revisions: Int, last_day: Date? }
+data SoFar is Row { status: deliverables.Status, revisions: Int, last_day: Date? }
 
 fn record(manager: Manager, edit tx: Tx, id: Int, final_cost: EstimatedCost?) {
   (project, estimates) = (manager.on.project, access.estimates(manager))
   so_far = error.found(tx.one<SoFar>("""
-    select accepted_on, revisions,
+    select status, revisions,
       greatest(approved_on, (select max(made_on) from {estimates} where deliverable_id = {id}))
         as last_day
     from {access.deliverables(manager.on)} cross join (
-      select count(*) as revisions, max(decided_on) as approved_on
-      from {access.lines(manager.on)}
-      join {access.changes(manager.on)} on change_request.id = change_line.change_id
-      where deliverable_id = {id} and change_request.status = 'approved') approved
+      select count(*) as revisions, max(approved_on) as approved_on
+      from {deliverables.approved_lines(manager.on)} line where deliverable_id = {id}) approved
     where id = {id}
     """))
 
-  if so_far.accepted_on is not none {
-    fail error.conflict("That deliverable has been accepted.", code: "already_accepted")
-  }
+  if so_far.status == :accepted { fail so_far.status.refusal() }
 
-  open = project.first_open_week
-  today = calendar.today_or_later(max(open, so_far.last_day else open))
+  today = project.day_of_write(follows: so_far.last_day)
   tx.execute("""
     insert into {estimates} (project_id, deliverable_id, final_cost, revisions, made_by, made_on)
     values ({project.id}, {id}, {final_cost}, {so_far.revisions}, {manager.on.account_id}, {today})

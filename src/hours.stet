@@ -37,7 +37,7 @@ data NewEntry is Json { deliverable_id: Int, worked_on: Day, hours: HoursInDay }
 
 fn log_hours(developer: Developer, edit tx: Tx, new: NewEntry) -> Created<Added> {
   project = developer.on.project
-  today = calendar.today_or_later(project.first_open_week)
+  today = project.day_of_write()
 
   // East of Greenwich it may already be tomorrow.
   if time.days_between(today, new.worked_on) > 1 {
@@ -95,9 +95,9 @@ fn void_entry(employee: Employee, edit tx: Tx, id: Int, _: NoBody) {
   entry = error.found(tx.find<Entry>(entries, id))
   entry.check_not_voided()
 
-  first_open_week = employee.on.project.first_open_week
-  today = calendar.today_or_later(max(first_open_week, entry.booked_on))
-  reversed_on = calendar.booking_day(entry.booked_on, first_open_week, today)
+  project = employee.on.project
+  today = project.day_of_write(follows: entry.booked_on)
+  reversed_on = calendar.booking_day(entry.booked_on, project.first_open_week, today)
   tx.must_change("update {entries} set reversed_on = {reversed_on} where id = {id}")
 }
 

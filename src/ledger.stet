@@ -6,6 +6,7 @@ import server/db { Tx }
 import server/http
 import ./access { Manager, Participant, Project }
 import ./approvals { Approval }
+import ./deliverables
 import ./reports { Loaded, Timeline }
 import ./spending { Books, Cost, Estimate }
 
@@ -24,13 +25,10 @@ pub fn timeline(project: Project, today: Date) -> Timeline {
 }
 
 pub fn approvals(participant: Participant, edit tx: Tx) -> List<Approval> {
-  // The database keeps the ids of approved changes in order of approval.
   tx.all<Approval>("""
-    select deliverable_id, budget, starts_on, due_on, decided_on as approved_on, accepted_on
-    from {access.lines(participant)}
-    join {access.changes(participant)} on change_request.id = change_line.change_id
-    join {access.deliverables(participant)} on deliverable.id = change_line.deliverable_id
-    where change_request.status = 'approved'
+    select deliverable_id, budget, starts_on, due_on, approved_on, accepted_on
+    from {deliverables.approved_lines(participant)} line
+    join {access.deliverables(participant)} on deliverable.id = line.deliverable_id
     order by change_id, deliverable_id
     """)
 }
