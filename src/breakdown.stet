@@ -5,6 +5,7 @@ import ./figures { Figures }
 import ./forecast { Method, TrackRecord }
 import ./plan { Plan }
 import ./spending { Tally }
+import ./stage { stage }
 import ./values { EstimatedCost, Money }
 
 pub data Outlook is Json { final_cost: Money, loss: Money }
@@ -115,7 +116,7 @@ pub fn Breakdown.of(plan: Plan, tallies: [Tally], method: Method) -> Breakdown {
     result.adds_up_to(whole, method)
   }
 
-  claim if method == :settled_at_finish and forecast.stage(plan) == :finished {
+  claim if method == :settled_at_finish and stage(plan) == :finished {
     every line in result.deliverables { line.forecast?.final_cost == line.actual_cost }
   }
 

@@ -2,9 +2,10 @@
 import format
 import json { Json }
 import time { Date }
-import ./forecast { Forecast, Method, Stage }
+import ./forecast { Forecast, Method }
 import ./plan { Plan }
 import ./spending { Tally }
+import ./stage { Stage, stage }
 import ./values { Money }
 
 type Ratio = Decimal(2)
@@ -39,7 +40,7 @@ pub Progress is Json { writes_null = true }
 pub fn Progress.of(plan: Plan) -> Progress {
   claim result.as_of == plan.day and result.budget == plan.budget()
   claim result.planned_value == plan.planned_value() and result.earned_value == plan.earned_value()
-  claim result.stage == forecast.stage(plan) and result.due_on == plan.due_on()
+  claim result.stage == stage(plan) and result.due_on == plan.due_on()
   claim result.schedule_variance.units == result.earned_value.units - result.planned_value.units
   claim is_ratio(result.schedule_index, result.earned_value.units, result.planned_value.units)
   claim is_ratio(result.percent_complete, result.earned_value.units * 100, result.budget.units)
@@ -53,7 +54,7 @@ pub fn Progress.of(plan: Plan) -> Progress {
   (budget, planned, earned) = (plan.budget(), plan.planned_value(), plan.earned_value())
   Progress {
     as_of: plan.day,
-    stage: forecast.stage(plan),
+    stage: stage(plan),
     budget,
     planned_value: planned,
     earned_value: earned,
