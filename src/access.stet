@@ -17,6 +17,7 @@ import server/row_ids { Id }
 import server/tables
 import server/verbs
 import ./calendar
+import ./methods
 import ./values { HourlyRate }
 
 // ## Callers
@@ -209,15 +210,10 @@ pub data Project is Row {
   client_id: Int,
   first_week: Date,
   first_open_week: Date,
-  by_deliverable_from: Date?,     // the first week that was closed with a forecast by deliverable
-  settled_at_finish_from: Date?,  // and the first with the method `settled_at_finish`
+  methods: methods.FirstWeeks = methods.FirstWeeks {},
 }
 
-pub Project is Json {
-  skip by_deliverable_from
-  skip settled_at_finish_from
-}
-
+pub Project is Json { skip methods }
 pub Project is row_ids.Searchable
 
 // Returns the day to date a new fact with, which is usually today. But another copy of the server,

@@ -2,7 +2,8 @@
 import json { Json }
 import time { Date }
 import ./figures { Figures }
-import ./forecast { Method, TrackRecord }
+import ./forecast { Basis }
+import ./methods { Method }
 import ./plan { Plan }
 import ./spending { Tally }
 import ./stage { stage }
@@ -33,9 +34,9 @@ spec fn Line.shows(self, tally: Tally) -> Bool {
     and @overspent.units == max(@actual_cost.units - @budget.units, 0)
 }
 
-spec fn Line.is_of(self, tally: Tally, record: TrackRecord?) -> Bool {
+spec fn Line.is_of(self, tally: Tally, basis: Basis?) -> Bool {
   @shows(tally)
-    and (if record is some(known) {
+    and (if basis is some(known) {
       @forecast is some(outlook)
         and outlook.final_cost.units == forecast.final_cents(known, tally)
         and outlook.loss.units == outlook.final_cost.units - tally.budget.units
@@ -44,10 +45,10 @@ spec fn Line.is_of(self, tally: Tally, record: TrackRecord?) -> Bool {
     })
 }
 
-fn Line.of(tally: Tally, record: TrackRecord?) -> Line {
-  claim result.is_of(tally, record)
+fn Line.of(tally: Tally, basis: Basis?) -> Line {
+  claim result.is_of(tally, basis)
 
-  final_cost = record.map(found => found.final_cost(tally))
+  final_cost = basis.map(found => found.final_cost(tally))
   Line {
     id: tally.id,
     name: tally.name,
@@ -94,7 +95,7 @@ pub spec fn Breakdown.adds_up_to(self, whole: Figures, method: Method) -> Bool {
     and sums.earned == progress.earned_value.units
     and sums.cost == whole.actual_cost.units
     and sums.overspent == whole.overspent.units
-    and (if method != :whole_project and whole.forecast is some(total) {
+    and (if method.forecasts_deliverables and whole.forecast is some(total) {
       sums.final_cost == total.final_cost.units
         and sums.loss == total.loss.units
         and @deliverables.all(
@@ -120,18 +121,18 @@ pub fn Breakdown.of(plan: Plan, tallies: [Tally], method: Method) -> Breakdown {
     every line in result.deliverables { line.forecast?.final_cost == line.actual_cost }
   }
 
-  record = if method != :whole_project { TrackRecord.of(plan, tallies, method) } else { none }
-  lines = tallies.map(tally => Line.of(tally, record))
-  proof lines_have_the_sums(lines, tallies, record)
+  basis = Basis.of(plan, tallies, method)
+  lines = tallies.map(tally => Line.of(tally, basis))
+  proof lines_have_the_sums(lines, tallies, basis)
   spec unsorted = lines
   deliverables = lines.sorted_by(line => (-line.severity().units, line.id))
   proof order_leaves_the_sums(deliverables, unsorted)
   Breakdown { as_of: plan.day, deliverables }
 }
 
-proof fn lines_have_the_sums(lines: [Line], tallies: [Tally], record: TrackRecord?) {
+proof fn lines_have_the_sums(lines: [Line], tallies: [Tally], basis: Basis?) {
   require lines.size == tallies.size
-  require every at in 0..lines.size { lines[at].is_of(tallies[at], record) }
+  require every at in 0..lines.size { lines[at].is_of(tallies[at], basis) }
   decreases lines.size
 
   spec sums = sums_of(lines)
@@ -139,13 +140,13 @@ proof fn lines_have_the_sums(lines: [Line], tallies: [Tally], record: TrackRecor
   claim sums.earned == tallies.sum(tally => tally.earned_value().units)
   claim sums.cost == tallies.sum(tally => tally.actual_cost.units)
   claim sums.overspent == tallies.sum(tally => max(tally.actual_cost.units - tally.budget.units, 0))
-  claim if record is some(known) {
+  claim if basis is some(known) {
     sums.final_cost == tallies.sum(tally => forecast.final_cents(known, tally))
       and sums.loss == sums.final_cost - sums.budget
   }
 
   if not lines.is_empty() {
-    lines_have_the_sums(lines[..lines.size - 1], tallies[..lines.size - 1], record)
+    lines_have_the_sums(lines[..lines.size - 1], tallies[..lines.size - 1], basis)
   }
 }
 

@@ -2,7 +2,8 @@
 import format
 import json { Json }
 import time { Date }
-import ./forecast { Forecast, Method }
+import ./forecast { Forecast }
+import ./methods { Method }
 import ./plan { Plan }
 import ./spending { Tally }
 import ./stage { Stage, stage }

@@ -17,8 +17,7 @@ pub const route_options = http.Options { cpu: 3s }
 pub fn timeline(project: Project, today: Date) -> Timeline {
   Timeline {
     first_week: project.first_week,
-    by_deliverable_from: project.by_deliverable_from else project.first_open_week,
-    settled_at_finish_from: project.settled_at_finish_from else project.first_open_week,
+    methods: project.methods,
     first_open_week: project.first_open_week,
     today,
   }

@@ -18,7 +18,7 @@
 // - A move changes a project's cost, or leaves a day's on two deliverables or none. moving.stet
 //   proves how it splits an entry's days, database.stet refuses any other split, and model.tests
 //   checks the reports.
-// - A release changes a closed week. Each keeps the `Method` of forecast that it was closed under,
+// - A release changes a closed week. methods.stet gives each the forecast that it was closed under,
 //   and releases.tests holds a week of each kind to its exact figures.
 // - The deliverables don't add up to the project, or one is forecast to cost less than it has. See
 //   `adds_up_to` in breakdown.stet, which reports.stet proves of every week.

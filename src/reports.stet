@@ -5,19 +5,17 @@ import ./approvals { Approval }
 import ./breakdown { Breakdown }
 import ./calendar
 import ./figures { Figures, Progress }
-import ./forecast { Method }
+import ./methods { Method }
 import ./plan { History, Plan }
 import ./spending { Books }
 
-// A week is named by its Monday. Those before `first_open_week` are closed. Those before a method's
-// first week were closed by a build that didn't have it.
+// A week is named by its Monday. Those before `first_open_week` are closed.
 pub data Timeline {
   first_week: Date,
-  by_deliverable_from: Date,
-  settled_at_finish_from: Date,
+  methods: methods.FirstWeeks,
   first_open_week: Date,
   today: Date,
-} where @by_deliverable_from <= @settled_at_finish_from <= @first_open_week
+} where @methods.are_in_order(@first_open_week)
 
 pub data Week<T> { week: Date, is_closed: Bool, totals: T }
 pub Week<T: Json> is Json
@@ -59,13 +57,7 @@ pub fn Timeline.as_of(self) -> Date {
   max(@today, calendar.days_after(@first_open_week, -1))
 }
 
-fn Timeline.method_on(self, day: Date) -> Method {
-  claim (result == :whole_project) == (day < @by_deliverable_from)
-  claim (result == :settled_at_finish) == (day >= @settled_at_finish_from)
-
-  if day < @by_deliverable_from { return :whole_project }
-  if day < @settled_at_finish_from { :by_deliverable } else { :settled_at_finish }
-}
+fn Timeline.method_on(self, day: Date) -> Method { @methods.method_on(day, @first_open_week) }
 
 fn report<T: Owned>(timeline: Timeline, totals_on: fn(Date) -> T) -> Report<T> {
   claim lists_weeks(result.weeks, timeline)
@@ -117,7 +109,7 @@ fn Loaded.figures_on(self, histories: Map<Int, History>, day: Date) -> Figures {
   // A finished project's loss is the one that it made, unless an older build closed that day's
   // week.
   spec progress = result.progress.value
-  claim if progress.stage == :finished and day >= @timeline.settled_at_finish_from {
+  claim if progress.stage == :finished and @timeline.method_on(day) == :settled_at_finish {
     result.forecast is some(found)
       and found.final_cost == result.actual_cost
       and found.loss.units == result.actual_cost.units - progress.budget.units
@@ -224,8 +216,9 @@ pub spec fn follows(earlier: Loaded, later: Loaded) -> Bool {
   open = earlier.timeline.first_open_week
   later.timeline.first_week == earlier.timeline.first_week
     and later.timeline.first_open_week >= open
-    and min(later.timeline.by_deliverable_from, open) == earlier.timeline.by_deliverable_from
-    and min(later.timeline.settled_at_finish_from, open) == earlier.timeline.settled_at_finish_from
+    and earlier.timeline.methods.are_kept(
+      open, later.timeline.methods, later.timeline.first_open_week,
+    )
     and approvals.rows_grew_from(earlier.rows, later.rows, open)
     and spending.books_grew_from(earlier.books, later.books, open)
     and (every at in earlier.books.size..later.books.size {

@@ -6,8 +6,10 @@ import ./spending { Cost }
 fn closed_weeks(today: Int) -> List<Week<Figures>> {
   timeline = Timeline {
     first_week: march(1),
-    by_deliverable_from: march(8),
-    settled_at_finish_from: march(15),
+    methods: methods.FirstWeeks {
+      by_deliverable_from: march(8),
+      settled_at_finish_from: march(15),
+    },
     first_open_week: march(15),
     today: march(today),
   }

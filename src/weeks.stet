@@ -9,6 +9,7 @@ import ./breakdown { Breakdown }
 import ./calendar
 import ./figures { Figures, Progress }
 import ./ledger
+import ./methods
 import ./no_body { NoBody }
 import ./reports { Report }
 
@@ -57,9 +58,7 @@ fn close_week(manager: Manager, edit tx: Tx, week: Date, _: NoBody) {
 
   tx.must_change("""
     update {access.managed_project(manager)}
-    set first_open_week = {calendar.days_after(week, 7)},
-      by_deliverable_from = coalesce(by_deliverable_from, first_open_week),
-      settled_at_finish_from = coalesce(settled_at_finish_from, first_open_week)
+    set first_open_week = {calendar.days_after(week, 7)}, {methods.record_first_weeks}
     where id = {project.id}
     """)
 }
