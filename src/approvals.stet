@@ -1,12 +1,40 @@
 // Turns the approved lines of a project's changes into a history for each deliverable.
 import sql { Row }
 import time { Date }
-import ./plan {
-  History, Revision, agree_on, grew_after, history_of, only_accepts_after, only_adds_after,
-}
+import ./plan { Histories, History, Revision, agree_on, grew_after, history_of, only_accepts_after }
 
 // One line of an approved change, with the day on which its deliverable was accepted.
 pub data Approval is Row { deliverable_id: Int, revision: Revision, accepted_on: Date? }
+
+pub fn histories_of(approvals: [Approval]) -> Histories {
+  claim are_histories_of(result, approvals)
+
+  var found = Map<Int, History>()
+  for at, approval in approvals {
+    invariant are_histories_of(found, approvals[..at])
+
+    edit history = found.get_or_insert(approval.deliverable_id, History {
+      revisions: [],
+      accepted_on: approval.accepted_on,
+    })
+
+    history.revisions.push(approval.revision)
+  }
+
+  found
+}
+
+// ## What the histories should be
+
+// Each deliverable has one history, which has all of its own revisions in order, and no others.
+pub spec fn are_histories_of(histories: Histories, approvals: [Approval]) -> Bool {
+  (ids, found) = (named_in(approvals), histories.values())
+  histories.keys() == ids
+    and (every at in 0..ids.size {
+      found[at].revisions == revisions_of(approvals, ids[at])
+        and found[at].accepted_on == acceptance_of(approvals, ids[at])
+    })
+}
 
 // Each deliverable that's named, in order of its first approval.
 spec fn named_in(approvals: [Approval]) -> [Int] {
@@ -42,50 +70,11 @@ spec fn acceptance_of(approvals: [Approval], id: Int) -> Date? {
   if approvals[last].deliverable_id == id { approvals[last].accepted_on } else { none }
 }
 
-// Each deliverable has one history, which has all of its own revisions in order, and no others.
-pub spec fn are_histories_of(histories: [History], approvals: [Approval]) -> Bool {
-  ids = named_in(approvals)
-  histories.size == ids.size
-    and (every at in 0..ids.size {
-      histories[at].revisions == revisions_of(approvals, ids[at])
-        and histories[at].accepted_on == acceptance_of(approvals, ids[at])
-    })
-}
-
-pub spec fn are_histories_by_id(histories: Map<Int, History>, approvals: [Approval]) -> Bool {
-  histories.keys() == named_in(approvals) and are_histories_of(histories.values(), approvals)
-}
-
-pub fn histories_of(approvals: [Approval]) -> List<History> {
-  claim are_histories_of(result, approvals)
-
-  histories_by_id(approvals).values()
-}
-
-pub fn histories_by_id(approvals: [Approval]) -> Map<Int, History> {
-  claim are_histories_by_id(result, approvals)
-
-  var found = Map<Int, History>()
-  for at, approval in approvals {
-    invariant found.keys() == named_in(approvals[..at])
-    invariant are_histories_of(found.values(), approvals[..at])
-
-    edit history = found.get_or_insert(approval.deliverable_id, History {
-      revisions: [],
-      accepted_on: approval.accepted_on,
-    })
-
-    history.revisions.push(approval.revision)
-  }
-
-  found
-}
-
 // ## The past stays as it was
 
-// Whether `later` has the rows of `earlier`, then more that were approved on or after `open`. An
-// old row may also have gained an acceptance on or after `open`.
-pub spec fn rows_grew_from(earlier: [Approval], later: [Approval], open: Date) -> Bool {
+// Whether `later` has the approvals of `earlier`, and then more from `open` on. An old one
+// may also have gained an acceptance on or after `open`.
+pub spec fn approvals_grew_from(earlier: [Approval], later: [Approval], open: Date) -> Bool {
   earlier.size <= later.size
     and (every at in 0..earlier.size {
       later[at].deliverable_id == earlier[at].deliverable_id
@@ -98,8 +87,27 @@ pub spec fn rows_grew_from(earlier: [Approval], later: [Approval], open: Date) -
     and (every at in earlier.size..later.size { later[at].revision.approved_on >= open })
 }
 
+pub proof fn histories_grow(
+  earlier: [Approval],
+  later: [Approval],
+  before: Histories,
+  after: Histories,
+  open: Date,
+  day: Date,
+) {
+  require approvals_grew_from(earlier, later, open) and day < open
+  require are_histories_of(before, earlier) and are_histories_of(after, later)
+
+  claim grew_after(before, after, day)
+
+  deliverables_keep_their_order(earlier, later, open)
+  prove every id: Int { agree_on(history_of(before, id), history_of(after, id), day) } by {
+    history_grows(earlier, later, open, day, id)
+  }
+}
+
 proof fn deliverables_keep_their_order(earlier: [Approval], later: [Approval], open: Date) {
-  require rows_grew_from(earlier, later, open)
+  require approvals_grew_from(earlier, later, open)
   decreases later.size
 
   spec (before, after) = (named_in(earlier), named_in(later))
@@ -112,7 +120,7 @@ proof fn deliverables_keep_their_order(earlier: [Approval], later: [Approval], o
 }
 
 proof fn history_grows(earlier: [Approval], later: [Approval], open: Date, day: Date, id: Int) {
-  require rows_grew_from(earlier, later, open) and day < open
+  require approvals_grew_from(earlier, later, open) and day < open
   decreases later.size
 
   spec (before, after) = (revisions_of(earlier, id), revisions_of(later, id))
@@ -126,47 +134,4 @@ proof fn history_grows(earlier: [Approval], later: [Approval], open: Date, day: 
   if later.is_empty() { return }
   last = later.size - 1
   history_grows(earlier[..min(earlier.size, last)], later[..last], open, day, id)
-}
-
-pub proof fn histories_grow(
-  earlier: [Approval],
-  later: [Approval],
-  before: [History],
-  after: [History],
-  open: Date,
-  day: Date,
-) {
-  require rows_grew_from(earlier, later, open) and day < open
-  require are_histories_of(before, earlier) and are_histories_of(after, later)
-
-  claim grew_after(before, after, day)
-
-  deliverables_keep_their_order(earlier, later, open)
-  spec ids = named_in(later)
-  prove every at in 0..before.size { only_adds_after(before[at], after[at], day) } by {
-    history_grows(earlier, later, open, day, ids[at])
-  }
-
-  prove every at in before.size..after.size {
-    after[at].revisions.all(revision => revision.approved_on > day)
-  } by {
-    history_grows(earlier, later, open, day, ids[at])
-  }
-}
-
-pub proof fn history_by_id_grows(
-  earlier: [Approval],
-  later: [Approval],
-  before: Map<Int, History>,
-  after: Map<Int, History>,
-  open: Date,
-  day: Date,
-  id: Int,
-) {
-  require rows_grew_from(earlier, later, open) and day < open
-  require are_histories_by_id(before, earlier) and are_histories_by_id(after, later)
-
-  claim agree_on(history_of(before, id), history_of(after, id), day)
-
-  history_grows(earlier, later, open, day, id)
 }

@@ -9,7 +9,8 @@ test "deliverables are in order of first approval, each with its own revisions" 
     Approval { deliverable_id: 9, revision: third, accepted_on: march(5) },
   ])
 
-  expect found == [
+  expect found.keys() == [9, 4]
+  expect found.values() == [
     History { revisions: [first, third], accepted_on: march(5) },
     History { revisions: [second], accepted_on: none },
   ]

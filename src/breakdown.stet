@@ -11,7 +11,7 @@ import ./values { EstimatedCost, Money }
 
 pub data Outlook is Json { final_cost: Money, loss: Money }
 
-pub data Line {
+pub data DeliverableFigures {
   id: Int,
   name: Text,
   budget: Money,
@@ -22,9 +22,9 @@ pub data Line {
   forecast: Outlook?,
 }
 
-pub Line is Json { writes_null = true }
+pub DeliverableFigures is Json { writes_null = true }
 
-spec fn Line.shows(self, tally: Tally) -> Bool {
+spec fn DeliverableFigures.shows(self, tally: Tally) -> Bool {
   @id == tally.id
     and @name == tally.name
     and @estimate == tally.estimate
@@ -34,7 +34,7 @@ spec fn Line.shows(self, tally: Tally) -> Bool {
     and @overspent.units == max(@actual_cost.units - @budget.units, 0)
 }
 
-spec fn Line.is_of(self, tally: Tally, basis: Basis?) -> Bool {
+spec fn DeliverableFigures.is_of(self, tally: Tally, basis: Basis?) -> Bool {
   @shows(tally)
     and (if basis is some(known) {
       @forecast is some(outlook)
@@ -45,11 +45,11 @@ spec fn Line.is_of(self, tally: Tally, basis: Basis?) -> Bool {
     })
 }
 
-fn Line.of(tally: Tally, basis: Basis?) -> Line {
+fn DeliverableFigures.of(tally: Tally, basis: Basis?) -> DeliverableFigures {
   claim result.is_of(tally, basis)
 
   final_cost = basis.map(found => found.final_cost(tally))
-  Line {
+  DeliverableFigures {
     id: tally.id,
     name: tally.name,
     budget: tally.budget,
@@ -61,11 +61,11 @@ fn Line.of(tally: Tally, basis: Basis?) -> Line {
   }
 }
 
-fn Line.severity(self) -> Money { @forecast?.loss else @overspent }
+fn DeliverableFigures.severity(self) -> Money { @forecast?.loss else @overspent }
 
-pub data Breakdown is Json { as_of: Date, deliverables: List<Line> }
+pub data Breakdown is Json { as_of: Date, deliverables: List<DeliverableFigures> }
 
-spec fn may_precede(first: Line, second: Line) -> Bool {
+spec fn may_precede(first: DeliverableFigures, second: DeliverableFigures) -> Bool {
   if first.forecast is some(a) and second.forecast is some(b) {
     a.loss > b.loss or (a.loss == b.loss and first.id <= second.id)
   } else {
@@ -76,14 +76,14 @@ spec fn may_precede(first: Line, second: Line) -> Bool {
 
 spec data Sums { budget: Int, earned: Int, cost: Int, overspent: Int, final_cost: Int, loss: Int }
 
-spec fn sums_of(lines: [Line]) -> Sums {
+spec fn sums_of(listed: [DeliverableFigures]) -> Sums {
   Sums {
-    budget: lines.sum(line => line.budget.units),
-    earned: lines.sum(line => line.earned_value.units),
-    cost: lines.sum(line => line.actual_cost.units),
-    overspent: lines.sum(line => line.overspent.units),
-    final_cost: lines.sum(line => line.forecast?.final_cost.units else 0),
-    loss: lines.sum(line => line.forecast?.loss.units else 0),
+    budget: listed.sum(each => each.budget.units),
+    earned: listed.sum(each => each.earned_value.units),
+    cost: listed.sum(each => each.actual_cost.units),
+    overspent: listed.sum(each => each.overspent.units),
+    final_cost: listed.sum(each => each.forecast?.final_cost.units else 0),
+    loss: listed.sum(each => each.forecast?.loss.units else 0),
   }
 }
 
@@ -99,16 +99,16 @@ pub spec fn Breakdown.adds_up_to(self, whole: Figures, method: Method) -> Bool {
       sums.final_cost == total.final_cost.units
         and sums.loss == total.loss.units
         and @deliverables.all(
-          line => line.forecast is some(outlook) and outlook.final_cost >= line.actual_cost
+          each => each.forecast is some(outlook) and outlook.final_cost >= each.actual_cost
         )
     } else {
-      @deliverables.all(line => line.forecast is none)
+      @deliverables.all(each => each.forecast is none)
     })
 }
 
 pub fn Breakdown.of(plan: Plan, tallies: [Tally], method: Method) -> Breakdown {
   claim result.as_of == plan.day and result.deliverables.size == tallies.size
-  claim every tally in tallies { result.deliverables.any(line => line.shows(tally)) }
+  claim every tally in tallies { result.deliverables.any(each => each.shows(tally)) }
   claim every at in 1..result.deliverables.size {
     may_precede(result.deliverables[at - 1], result.deliverables[at])
   }
@@ -118,24 +118,24 @@ pub fn Breakdown.of(plan: Plan, tallies: [Tally], method: Method) -> Breakdown {
   }
 
   claim if method == :settled_at_finish and stage(plan) == :finished {
-    every line in result.deliverables { line.forecast?.final_cost == line.actual_cost }
+    every each in result.deliverables { each.forecast?.final_cost == each.actual_cost }
   }
 
   basis = Basis.of(plan, tallies, method)
-  lines = tallies.map(tally => Line.of(tally, basis))
-  proof lines_have_the_sums(lines, tallies, basis)
-  spec unsorted = lines
-  deliverables = lines.sorted_by(line => (-line.severity().units, line.id))
+  listed = tallies.map(tally => DeliverableFigures.of(tally, basis))
+  proof sums_match_the_tallies(listed, tallies, basis)
+  spec unsorted = listed
+  deliverables = listed.sorted_by(each => (-each.severity().units, each.id))
   proof order_leaves_the_sums(deliverables, unsorted)
   Breakdown { as_of: plan.day, deliverables }
 }
 
-proof fn lines_have_the_sums(lines: [Line], tallies: [Tally], basis: Basis?) {
-  require lines.size == tallies.size
-  require every at in 0..lines.size { lines[at].is_of(tallies[at], basis) }
-  decreases lines.size
+proof fn sums_match_the_tallies(listed: [DeliverableFigures], tallies: [Tally], basis: Basis?) {
+  require listed.size == tallies.size
+  require every at in 0..listed.size { listed[at].is_of(tallies[at], basis) }
+  decreases listed.size
 
-  spec sums = sums_of(lines)
+  spec sums = sums_of(listed)
   claim sums.budget == tallies.sum(tally => tally.budget.units)
   claim sums.earned == tallies.sum(tally => tally.earned_value().units)
   claim sums.cost == tallies.sum(tally => tally.actual_cost.units)
@@ -145,13 +145,13 @@ proof fn lines_have_the_sums(lines: [Line], tallies: [Tally], basis: Basis?) {
       and sums.loss == sums.final_cost - sums.budget
   }
 
-  if not lines.is_empty() {
-    lines_have_the_sums(lines[..lines.size - 1], tallies[..lines.size - 1], basis)
+  if not listed.is_empty() {
+    sums_match_the_tallies(listed[..listed.size - 1], tallies[..listed.size - 1], basis)
   }
 }
 
-proof fn order_leaves_the_sums(sorted: [Line], lines: [Line]) {
-  require is_permutation(sorted, lines)
+proof fn order_leaves_the_sums(sorted: [DeliverableFigures], listed: [DeliverableFigures]) {
+  require is_permutation(sorted, listed)
 
-  claim sums_of(sorted) == sums_of(lines)
+  claim sums_of(sorted) == sums_of(listed)
 }

@@ -34,11 +34,7 @@ pub fn approvals(participant: Participant, edit tx: Tx) -> List<Approval> {
 
 pub fn load(manager: Manager, edit tx: Tx, today: Date) -> Loaded {
   weeks = timeline(manager.on.project, today)
-  Loaded {
-    timeline: weeks,
-    rows: approvals(manager.on, edit tx),
-    books: books(manager, edit tx, weeks),
-  }
+  Loaded(weeks, approvals(manager.on, edit tx), books(manager, edit tx, weeks))
 }
 
 data BooksRow is Row {

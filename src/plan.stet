@@ -14,7 +14,10 @@ pub data History { revisions: List<Revision>, accepted_on: Date? }
 
 pub const nothing_agreed = History { revisions: [], accepted_on: none }
 
-pub spec fn history_of(histories: Map<Int, History>, id: Int) -> History {
+// By deliverable's id, in order of first approval. One that's missing has nothing agreed.
+pub type Histories = Map<Int, History>
+
+pub spec fn history_of(histories: Histories, id: Int) -> History {
   histories.get(id) else nothing_agreed
 }
 
@@ -58,10 +61,11 @@ pub fn History.is_revised_after(self, count: Int, day: Date) -> Bool {
     and latest >= count
 }
 
-pub fn Plan.as_of(histories: [History], day: Date) -> Plan {
-  claim result.day == day and result.items == histories.filter_map(history => history.as_of(day))
+pub fn Plan.as_of(histories: Histories, day: Date) -> Plan {
+  claim result.day == day
+  claim result.items == histories.values().filter_map(history => history.as_of(day))
 
-  Plan { day, items: histories.filter_map(history => history.as_of(day)) }
+  Plan { day, items: histories.filter_map((_, history) => history.as_of(day)) }
 }
 
 // The budget is spread evenly over the days from the start to the due date, including both.
@@ -164,7 +168,7 @@ pub spec fn only_accepts_after(earlier: Date?, later: Date?, day: Date) -> Bool 
 }
 
 // Whether `later` is `earlier` plus approvals and an acceptance that are dated after `day`.
-pub spec fn only_adds_after(earlier: History, later: History, day: Date) -> Bool {
+spec fn only_adds_after(earlier: History, later: History, day: Date) -> Bool {
   kept = earlier.revisions.size
   kept <= later.revisions.size
     and later.revisions[..kept] == earlier.revisions
@@ -178,32 +182,50 @@ pub spec fn agree_on(before: History, after: History, day: Date) -> Bool {
     or (before.revisions.is_empty() and after.revisions.all(each => each.approved_on > day))
 }
 
-proof fn deliverable_is_not_rewritten(earlier: History, later: History, day: Date) {
-  require only_adds_after(earlier, later, day)
-
-  claim later.as_of(day) == earlier.as_of(day)
-}
-
 // The same for a whole project, which may also have gained deliverables.
-pub spec fn grew_after(earlier: [History], later: [History], day: Date) -> Bool {
+pub spec fn grew_after(earlier: Histories, later: Histories, day: Date) -> Bool {
   earlier.size <= later.size
-    and (every at in 0..earlier.size { only_adds_after(earlier[at], later[at], day) })
-    and (every at in earlier.size..later.size {
-      later[at].revisions.all(revision => revision.approved_on > day)
+    and later.keys()[..earlier.size] == earlier.keys()
+    and (every id: Int {
+      agree_on(history_of(earlier, id), history_of(later, id), day)
     })
 }
 
-pub proof fn plan_is_not_rewritten(earlier: [History], later: [History], day: Date) {
+pub proof fn plan_is_not_rewritten(earlier: Histories, later: Histories, day: Date) {
   require grew_after(earlier, later, day)
 
   claim Plan.as_of(later, day) == Plan.as_of(earlier, day)
 
+  spec before = earlier.values()
+  spec after = later.values()
+  prove every at in 0..after.size { item_at(after, at, day) == item_at(before, at, day) } by {
+    spec id = later.keys()[at]
+    deliverable_is_not_rewritten(history_of(earlier, id), history_of(later, id), day)
+  }
+
+  same_items_make_same_plan(before, after, day)
+}
+
+pub proof fn deliverable_is_not_rewritten(earlier: History, later: History, day: Date) {
+  require agree_on(earlier, later, day)
+
+  claim later.as_of(day) == earlier.as_of(day)
+}
+
+spec fn item_at(histories: [History], at: Int, day: Date) -> Item? {
+  if histories.get(at) is some(history) { history.as_of(day) } else { none }
+}
+
+proof fn same_items_make_same_plan(earlier: [History], later: [History], day: Date) {
+  require earlier.size <= later.size
+  require every at in 0..later.size { item_at(later, at, day) == item_at(earlier, at, day) }
+  decreases later.size
+
+  claim later.filter_map(history => history.as_of(day))
+    == earlier.filter_map(history => history.as_of(day))
+
   if later.is_empty() { return }
   last = later.size - 1
-  if last < earlier.size {
-    deliverable_is_not_rewritten(earlier[last], later[last], day)
-    plan_is_not_rewritten(earlier[..last], later[..last], day)
-  } else {
-    plan_is_not_rewritten(earlier, later[..last], day)
-  }
+  prove item_at(later, last, day) == item_at(earlier, last, day)
+  same_items_make_same_plan(earlier[..min(earlier.size, last)], later[..last], day)
 }

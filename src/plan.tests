@@ -24,6 +24,6 @@ test "a revision and an acceptance each count from their own day" {
 }
 
 fn figures_of(history: History, day: Int) -> (Money, Money, Money) {
-  plan = Plan.as_of([history], march(day))
+  plan = Plan.as_of(Map.of_pairs([(1, history)]), march(day))
   (plan.budget(), plan.planned_value(), plan.earned_value())
 }

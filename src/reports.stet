@@ -1,12 +1,12 @@
 // A project's figures, for today and week by week.
 import json { Json }
 import time { Date }
-import ./approvals { Approval }
+import ./approvals { Approval, approvals_grew_from, are_histories_of, histories_grow, histories_of }
 import ./breakdown { Breakdown }
 import ./calendar
 import ./figures { Figures, Progress }
 import ./methods { Method }
-import ./plan { History, Plan }
+import ./plan { Histories, Plan }
 import ./spending { Books }
 
 // A week is named by its Monday. Those before `first_open_week` are closed.
@@ -80,29 +80,46 @@ fn report<T: Owned>(timeline: Timeline, totals_on: fn(Date) -> T) -> Report<T> {
   Report { current: totals_on(today), weeks }
 }
 
-pub fn of_progress(timeline: Timeline, rows: [Approval]) -> Report<Progress> {
+pub fn of_progress(timeline: Timeline, approvals: [Approval]) -> Report<Progress> {
   claim lists_weeks(result.weeks, timeline)
   claim every at, week in result.weeks {
-    week.totals == Progress.of(Plan.as_of(approvals.histories_of(rows), last_day_of(timeline, at)))
+    week.totals == Progress.of(Plan.as_of(histories_of(approvals), last_day_of(timeline, at)))
   }
 
   spec today = time.date_of_epoch_day(current_day(timeline))
-  claim result.current == Progress.of(Plan.as_of(approvals.histories_of(rows), today))
+  claim result.current == Progress.of(Plan.as_of(histories_of(approvals), today))
 
-  histories = approvals.histories_of(rows)
+  histories = histories_of(approvals)
   report(timeline, day => Progress.of(Plan.as_of(histories, day)))
 }
 
 // What a request loads about a project.
-pub data Loaded { timeline: Timeline, rows: List<Approval>, books: List<Books> }
+pub type Loaded {
+  timeline: Timeline,
+  approvals: List<Approval>,
+  histories: Histories,
+  books: List<Books>,
+}
+  claim are_histories_of(@histories, @approvals)
 
-fn Loaded.figures_on(self, histories: Map<Int, History>, day: Date) -> Figures {
+pub fn Loaded.new(
+  timeline: Timeline,
+  take approvals: List<Approval>,
+  take books: List<Books>,
+) -> Loaded {
+  claim result.timeline == timeline and result.approvals == approvals and result.books == books
+
+  histories = histories_of(approvals)
+  Loaded { timeline, approvals, histories, books }
+}
+
+fn Loaded.figures_on(self, day: Date) -> Figures {
   // Neither a cost nor an estimate has any effect on progress, and no cost is left out.
-  claim result.progress.value == Progress.of(Plan.as_of(histories.values(), day))
+  claim result.progress.value == Progress.of(Plan.as_of(@histories, day))
   claim result.actual_cost.units == @books.sum(each => spending.cents_by(each.costs, day))
   claim result == Figures.of(
-    Plan.as_of(histories.values(), day),
-    spending.tallies_as_of(@books, histories, day),
+    Plan.as_of(@histories, day),
+    spending.tallies_as_of(@books, @histories, day),
     @timeline.method_on(day),
   )
 
@@ -116,8 +133,8 @@ fn Loaded.figures_on(self, histories: Map<Int, History>, day: Date) -> Figures {
   }
 
   Figures.of(
-    Plan.as_of(histories.values(), day),
-    spending.tallies_as_of(@books, histories, day),
+    Plan.as_of(@histories, day),
+    spending.tallies_as_of(@books, @histories, day),
     @timeline.method_on(day),
   )
 }
@@ -126,33 +143,30 @@ pub fn of_figures(loaded: Loaded) -> Report<Figures> {
   spec timeline = loaded.timeline
   claim lists_weeks(result.weeks, timeline)
   claim every at, week in result.weeks {
-    week.totals
-      == loaded.figures_on(approvals.histories_by_id(loaded.rows), last_day_of(timeline, at))
+    week.totals == loaded.figures_on(last_day_of(timeline, at))
   }
 
   spec today = time.date_of_epoch_day(current_day(timeline))
-  claim result.current == loaded.figures_on(approvals.histories_by_id(loaded.rows), today)
+  claim result.current == loaded.figures_on(today)
 
-  histories = approvals.histories_by_id(loaded.rows)
-  report(loaded.timeline, day => loaded.figures_on(histories, day))
+  report(loaded.timeline, day => loaded.figures_on(day))
 }
 
 // A report's `current`, without the work of its weeks.
 pub fn current_figures(loaded: Loaded) -> Figures {
   claim if of_figures(loaded) returns whole { result == whole.current }
 
-  loaded.figures_on(approvals.histories_by_id(loaded.rows), loaded.timeline.as_of())
+  loaded.figures_on(loaded.timeline.as_of())
 }
 
-fn Loaded.breakdown_on(self, histories: Map<Int, History>, day: Date) -> Breakdown {
-  claim if spending.lists_each_once(@books, histories.keys())
-      and @figures_on(histories, day) returns whole {
+fn Loaded.breakdown_on(self, day: Date) -> Breakdown {
+  claim if spending.lists_each_once(@books, @histories.keys()) and @figures_on(day) returns whole {
     result.adds_up_to(whole, @timeline.method_on(day))
   }
 
   Breakdown.of(
-    Plan.as_of(histories.values(), day),
-    spending.tallies_as_of(@books, histories, day),
+    Plan.as_of(@histories, day),
+    spending.tallies_as_of(@books, @histories, day),
     @timeline.method_on(day),
   )
 }
@@ -160,8 +174,8 @@ fn Loaded.breakdown_on(self, histories: Map<Int, History>, day: Date) -> Breakdo
 // What the database's keys promise about one load: each approved line is for one of its
 // deliverables.
 spec fn is_whole(loaded: Loaded) -> Bool {
-  every row in loaded.rows {
-    loaded.books.count(each => each.id == row.deliverable_id) == 1
+  every approval in loaded.approvals {
+    loaded.books.count(each => each.id == approval.deliverable_id) == 1
   }
 }
 
@@ -170,7 +184,7 @@ pub fn current_breakdown(loaded: Loaded) -> Breakdown {
     result.adds_up_to(whole, loaded.timeline.method_on(result.as_of))
   }
 
-  loaded.breakdown_on(approvals.histories_by_id(loaded.rows), loaded.timeline.as_of())
+  loaded.breakdown_on(loaded.timeline.as_of())
 }
 
 // Returns none if the report has no week that begins on this Monday.
@@ -180,15 +194,14 @@ pub fn breakdown_of_week(loaded: Loaded, monday: Date) -> Breakdown? {
       and time.epoch_day(monday) <= current_day(loaded.timeline))
   claim if result is some(found) {
     found == loaded.breakdown_on(
-      approvals.histories_by_id(loaded.rows),
-      time.date_of_epoch_day(min(time.epoch_day(monday) + 6, current_day(loaded.timeline))),
+      time.date_of_epoch_day(min(time.epoch_day(monday) + 6, current_day(loaded.timeline)))
     )
   }
 
   today = loaded.timeline.as_of()
   if monday < loaded.timeline.first_week or monday > today { return none }
   day = min(calendar.days_after(monday, 6), today)
-  loaded.breakdown_on(approvals.histories_by_id(loaded.rows), day)
+  loaded.breakdown_on(day)
 }
 
 // Each week of a report has a breakdown, which adds up to that week's figures.
@@ -205,7 +218,7 @@ pub proof fn weeks_add_up(loaded: Loaded, at: Size, monday: Date) {
       )
   }
 
-  prove spending.lists_each_once(loaded.books, approvals.histories_by_id(loaded.rows).keys())
+  prove spending.lists_each_once(loaded.books, loaded.histories.keys())
 }
 
 // ## Closed weeks never change
@@ -219,44 +232,27 @@ pub spec fn follows(earlier: Loaded, later: Loaded) -> Bool {
     and earlier.timeline.methods.are_kept(
       open, later.timeline.methods, later.timeline.first_open_week,
     )
-    and approvals.rows_grew_from(earlier.rows, later.rows, open)
+    and approvals_grew_from(earlier.approvals, later.approvals, open)
     and spending.books_grew_from(earlier.books, later.books, open)
     and (every at in earlier.books.size..later.books.size {
-      earlier.rows.all(row => row.deliverable_id != later.books[at].id)
+      earlier.approvals.all(approval => approval.deliverable_id != later.books[at].id)
     })
 }
 
-proof fn closed_day_never_changes(
-  earlier: Loaded,
-  later: Loaded,
-  before: Map<Int, History>,
-  after: Map<Int, History>,
-  day: Date,
-) {
+proof fn closed_day_never_changes(earlier: Loaded, later: Loaded, day: Date) {
   require follows(earlier, later) and day < earlier.timeline.first_open_week
-  require approvals.are_histories_by_id(before, earlier.rows)
-  require approvals.are_histories_by_id(after, later.rows)
 
-  claim Plan.as_of(after.values(), day) == Plan.as_of(before.values(), day)
-  claim if earlier.figures_on(before, day) returns was
-      and later.figures_on(after, day) returns now {
-    now == was
-  }
-
-  claim if earlier.breakdown_on(before, day) returns was
-      and later.breakdown_on(after, day) returns now {
+  claim Plan.as_of(later.histories, day) == Plan.as_of(earlier.histories, day)
+  claim if earlier.figures_on(day) returns was and later.figures_on(day) returns now { now == was }
+  claim if earlier.breakdown_on(day) returns was and later.breakdown_on(day) returns now {
     now == was
   }
 
   open = earlier.timeline.first_open_week
-  approvals.histories_grow(earlier.rows, later.rows, before.values(), after.values(), open, day)
-  plan.plan_is_not_rewritten(before.values(), after.values(), day)
-  prove every each in later.books {
-    plan.agree_on(plan.history_of(before, each.id), plan.history_of(after, each.id), day)
-  } by {
-    approvals.history_by_id_grows(earlier.rows, later.rows, before, after, open, day, each.id)
-  }
-
+  before = earlier.histories
+  after = later.histories
+  histories_grow(earlier.approvals, later.approvals, before, after, open, day)
+  plan.plan_is_not_rewritten(before, after, day)
   spending.tallies_are_not_rewritten(earlier.books, later.books, before, after, open, day)
   prove if spending.tallies_as_of(earlier.books, before, day) returns old_tallies
       and spending.tallies_as_of(later.books, after, day) returns new_tallies {
@@ -269,8 +265,8 @@ proof fn closed_day_never_changes(
 pub proof fn closed_weeks_never_change(earlier: Loaded, later: Loaded, at: Size) {
   require follows(earlier, later)
 
-  claim if of_progress(earlier.timeline, earlier.rows) returns before
-      and of_progress(later.timeline, later.rows) returns after {
+  claim if of_progress(earlier.timeline, earlier.approvals) returns before
+      and of_progress(later.timeline, later.approvals) returns after {
     if at < before.weeks.size and before.weeks[at].is_closed {
       at < after.weeks.size and after.weeks[at] == before.weeks[at]
     }
@@ -285,13 +281,14 @@ pub proof fn closed_weeks_never_change(earlier: Loaded, later: Loaded, at: Size)
   if not has_closed(earlier.timeline, at) { return }
   day = last_day_of(earlier.timeline, at)
   prove day == last_day_of(later.timeline, at) and day < earlier.timeline.first_open_week
-  closed_day_never_changes(
-    earlier,
-    later,
-    approvals.histories_by_id(earlier.rows),
-    approvals.histories_by_id(later.rows),
-    day,
-  )
+  closed_day_never_changes(earlier, later, day)
+
+  // A report of progress makes its own histories.
+  before = histories_of(earlier.approvals)
+  after = histories_of(later.approvals)
+  open = earlier.timeline.first_open_week
+  histories_grow(earlier.approvals, later.approvals, before, after, open, day)
+  plan.plan_is_not_rewritten(before, after, day)
 }
 
 // Nor does its breakdown.
@@ -304,11 +301,5 @@ pub proof fn closed_breakdowns_never_change(earlier: Loaded, later: Loaded, mond
     after == before
   }
 
-  closed_day_never_changes(
-    earlier,
-    later,
-    approvals.histories_by_id(earlier.rows),
-    approvals.histories_by_id(later.rows),
-    time.date_of_epoch_day(time.epoch_day(monday) + 6),
-  )
+  closed_day_never_changes(earlier, later, time.date_of_epoch_day(time.epoch_day(monday) + 6))
 }

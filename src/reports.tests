@@ -15,11 +15,11 @@ fn closed_weeks(today: Int) -> List<Week<Figures>> {
   }
 
   revision = Revision { approved_on: march(1), terms: terms(1400, starts: 1, due: 14) }
-  rows: List<Approval> = [Approval { deliverable_id: 1, revision, accepted_on: march(13) }]
+  approvals: List<Approval> = [Approval { deliverable_id: 1, revision, accepted_on: march(13) }]
   books: List<Books> = [
     Books { id: 1, name: "Login", costs: [Cost { day: march(14), amount: 500 }], estimates: [] },
   ]
-  of_figures(Loaded { timeline, rows, books }).weeks.filter(week => week.is_closed)
+  of_figures(Loaded(timeline, approvals, books)).weeks.filter(week => week.is_closed)
 }
 
 test "a closed week is shown as of its Sunday, even by a server whose clock is behind" {

@@ -1,7 +1,7 @@
 // What each deliverable had cost by a given day, beside its budget and its estimate.
 import json { Json }
 import time { Date }
-import ./plan { History, Item, agree_on, history_of, nothing_agreed }
+import ./plan { Histories, History, Item, agree_on, grew_after, history_of, nothing_agreed }
 import ./values { Budget, EstimatedCost, Money }
 
 // The labor that was booked or moved to a deliverable in one week, less what was reversed or moved
@@ -91,7 +91,7 @@ fn Books.as_of(self, history: History, day: Date) -> Tally {
   }
 }
 
-spec fn tallies_on(books: [Books], histories: Map<Int, History>, day: Date) -> [ExactTally] {
+spec fn tallies_on(books: [Books], histories: Histories, day: Date) -> [ExactTally] {
   decreases books.size
 
   last = books.last() else return []
@@ -104,14 +104,14 @@ spec fn tallies_on(books: [Books], histories: Map<Int, History>, day: Date) -> [
 pub spec fn are_tallies_of(
   tallies: [Tally],
   books: [Books],
-  histories: Map<Int, History>,
+  histories: Histories,
   day: Date,
 ) -> Bool {
   tallies.map(tally => tally.exact()) == tallies_on(books, histories, day)
 }
 
 // Returns the deliverables that had an estimate, a budget or a cost.
-pub fn tallies_as_of(books: [Books], histories: Map<Int, History>, day: Date) -> List<Tally> {
+pub fn tallies_as_of(books: [Books], histories: Histories, day: Date) -> List<Tally> {
   claim are_tallies_of(result, books, histories, day)
   claim result.sum(tally => tally.actual_cost.units) == books.sum(each => cents_by(each.costs, day))
   claim if lists_each_once(books, histories.keys()) {
@@ -180,11 +180,7 @@ proof fn sum_by_ids(books: [Books], ids: [Int], amount: fn(Int) -> Int) {
   one_more_id(books, ids[..last], ids[last], amount)
 }
 
-proof fn sum_by_histories(
-  books: [Books],
-  histories: Map<Int, History>,
-  amount: fn(History) -> Int,
-) {
+proof fn sum_by_histories(books: [Books], histories: Histories, amount: fn(History) -> Int) {
   require lists_each_once(books, histories.keys()) and amount(nothing_agreed) == 0
 
   claim books.sum(each => amount(history_of(histories, each.id))) == histories.values().sum(amount)
@@ -203,7 +199,7 @@ spec fn earned_on(history: History, day: Date) -> Int {
   if history.as_of(day) is some(item) { item.earned_value().units } else { 0 }
 }
 
-proof fn unlisted_add_nothing(books: [Books], histories: Map<Int, History>, day: Date) {
+proof fn unlisted_add_nothing(books: [Books], histories: Histories, day: Date) {
   decreases books.size
 
   spec listed = tallies_on(books, histories, day)
@@ -237,12 +233,7 @@ proof fn exact_sums(tallies: [Tally]) {
     == tallies.sum(tally => tally.earned_value().units)
 }
 
-proof fn tallies_cover_plan(
-  tallies: [Tally],
-  books: [Books],
-  histories: Map<Int, History>,
-  day: Date,
-) {
+proof fn tallies_cover_plan(tallies: [Tally], books: [Books], histories: Histories, day: Date) {
   require are_tallies_of(tallies, books, histories, day)
 
   claim if lists_each_once(books, histories.keys()) {
@@ -314,22 +305,19 @@ proof fn tally_is_not_rewritten(
   only_closed_costs_count(later.costs, open, day)
   only_closed_estimates_count(earlier.estimates, open, day)
   only_closed_estimates_count(later.estimates, open, day)
-  prove after.as_of(day) == before.as_of(day)
+  plan.deliverable_is_not_rewritten(before, after, day)
 }
 
 pub proof fn tallies_are_not_rewritten(
   earlier: [Books],
   later: [Books],
-  before: Map<Int, History>,
-  after: Map<Int, History>,
+  before: Histories,
+  after: Histories,
   open: Date,
   day: Date,
 ) {
   require books_grew_from(earlier, later, open) and day < open
-  require every each in later {
-    agree_on(history_of(before, each.id), history_of(after, each.id), day)
-  }
-
+  require grew_after(before, after, day)
   require every at in earlier.size..later.size { not before.has(later[at].id) }
   decreases later.size
 
