@@ -7,8 +7,9 @@ import server/http
 import ./access { Manager, Participant, Project }
 import ./approvals { Approval }
 import ./deliverables
-import ./reports { Loaded, Timeline }
+import ./reports { Loaded }
 import ./spending { Books, Cost, Estimate }
+import ./timeline { Timeline }
 
 // For the routes that call `load`. Ten years of weekly costs for each of 500 deliverables take more
 // than the usual 250 ms.

@@ -1,9 +1,10 @@
 // Tracks the earned value of an app agency's projects, and forecasts their cost and finish date.
 // Any number of copies can share the database.
 //
-// No figure is stored. The database keeps dated facts, ledger.stet loads them, and approvals.stet,
-// plan.stet, spending.stet, forecast.stet, figures.stet and breakdown.stet work out how things
-// stood on any day. reports.stet and ranking.stet put that in order.
+// No figure is stored. The database keeps dated facts, and ledger.stet loads them. For any day,
+// plan.stet gives what was agreed and spending.stet what was spent. forecast.stet and
+// finish_date.stet look ahead from those, and figures.stet and breakdown.stet make the replies.
+// reports.stet does that for each week in timeline.stet, and ranking.stet orders the projects.
 //
 // What must never happen, and what stops it:
 // - A deliverable earns more than its budget, or hours or estimates earn anything. There are claims
@@ -11,8 +12,8 @@
 // - Work is accepted at a budget that it wasn't submitted at. database.stet refuses an approval
 //   that leaves such a submission standing.
 // - A closed week changes, in total or by deliverable. database.stet refuses a fact that's dated in
-//   a closed week, and reports.stet proves that no other fact changes one. model.tests joins the
-//   two.
+//   a closed week, and proofs/closed_weeks.stet proves that no other fact changes one. model.tests
+//   joins the two.
 // - An open week misses late hours or a correction. See the claims of `booking_day`, in
 //   calendar.stet, and model.tests.
 // - A move changes a project's cost, or leaves a day's on two deliverables or none. moving.stet

@@ -1,6 +1,8 @@
+import ./methods
 import ./plan { Revision }
 import ./samples { march, terms }
 import ./spending { Cost }
+import ./timeline { Week }
 
 // The first two weeks are closed.
 fn closed_weeks(today: Int) -> List<Week<Figures>> {

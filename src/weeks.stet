@@ -11,7 +11,8 @@ import ./figures { Figures, Progress }
 import ./ledger
 import ./methods
 import ./no_body { NoBody }
-import ./reports { Report }
+import ./reports
+import ./timeline { Report }
 
 pub fn add_routes(edit router: http.Router<Bearer>) {
   router.query("GET /projects/:project/progress", show_progress)
