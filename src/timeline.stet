@@ -25,7 +25,11 @@ pub fn Timeline.as_of(self) -> Date {
   max(@today, calendar.days_after(@first_open_week, -1))
 }
 
-pub fn Timeline.method_on(self, day: Date) -> Method { @methods.method_on(day, @first_open_week) }
+pub fn Timeline.method_on(self, day: Date) -> Method {
+  claim result == @methods.method_on(day, @first_open_week)
+
+  @methods.method_on(day, @first_open_week)
+}
 
 pub fn report<T: Owned>(timeline: Timeline, totals_on: fn(Date) -> T) -> Report<T> {
   claim lists_weeks(result.weeks, timeline)
