@@ -226,6 +226,5 @@ proof fn same_items_make_same_plan(earlier: [History], later: [History], day: Da
 
   if later.is_empty() { return }
   last = later.size - 1
-  prove item_at(later, last, day) == item_at(earlier, last, day)
   same_items_make_same_plan(earlier[..min(earlier.size, last)], later[..last], day)
 }
