@@ -21,6 +21,7 @@ fn hours_of(shop: Job) -> Text { shop.manager.api.get("{shop.path}/hours").body 
 test "an entry takes its cost wherever it's moved, until it's voided" {
   with_server(() => {
     shop = with_stray_hours()
+    shop.expect_ranked_with(actual_cost: 3500, final_cost: 9000, loss: 3000, overspent: 500)
     expect shop.move(stray, cart).status() == 204
     expect spent(shop) == ["Cart 2500", "Login 1000", "Search 0"]
     shop.expect_ranked_with(actual_cost: 3500, final_cost: 6000, loss: 0, overspent: 0)

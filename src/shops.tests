@@ -39,6 +39,5 @@ pub fn on_budget() -> Job {
 pub fn with_stray_hours() -> Job {
   shop = on_budget()
   expect shop.log(login, day: 1, hours: 5).int_at("id") == stray
-  shop.expect_ranked_with(actual_cost: 3500, final_cost: 9000, loss: 3000, overspent: 500)
   shop
 }
